@@ -1,0 +1,56 @@
+// Reads the parent's list. Each line is `name, date, height` or `name, date, born`.
+import time
+import unicode
+import ./heights { Height, Units }
+
+// A line that isn't blank, a comment or the column headings. `line` counts from 1.
+pub data Entry { line: Int, text: Text, content: Content }
+
+pub type Content = birth(Birth) | mark(Mark) | unreadable(Flaw)
+
+pub data Birth { name: Text, date: time.Date }
+pub data Mark { name: Text, date: time.Date, height: Height }
+
+pub table Flaw | message: Str {
+  wrong_shape  | "expected a name, a date and a height, with commas between them"
+  no_name      | "there's no name"
+  bad_date     | "can't read the date: write a real one, as 2019-03-05 or 5 Mar 2019"
+  bad_height   | "can't read the height: write it as 104.5 cm, 41 1/8 in or 3 ft 5 in"
+}
+
+// A line that can't be read is still an entry, so that the report can list it.
+pub fn parse(text: Str, units: Units) -> List<Entry> {
+  var entries = List<Entry>()
+  for index, untrimmed in text.trim_prefix("\u{feff}").lines() {
+    line = unicode.trim(untrimmed)
+    if line.is_empty() or line.starts_with("#") or is_heading(line) { continue }
+    entries.push(Entry { line: index + 1, text: line, content: parse_line(line, units) })
+  }
+
+  entries
+}
+
+// Cells that are pasted from a spreadsheet have tabs between them.
+fn cells(line: Str) -> List<Str> {
+  line.split(if line.has(',') { ',' } else { '\t' }).map(cell => unicode.trim(cell))
+}
+
+fn is_heading(line: Str) -> Bool { cells(line.lower_ascii()) is ["name", "date", "height"] }
+
+fn parse_line(line: Str, units: Units) -> Content {
+  [name, written_date, value] = cells(line) else return :unreadable(:wrong_shape)
+  if name.is_empty() { return :unreadable(:no_name) }
+  date = parse_date(written_date) else return :unreadable(:bad_date)
+  if value.equals_no_case_ascii("born") { return :birth(Birth { name, date }) }
+  height = heights.parse(value, units) else return :unreadable(:bad_height)
+  :mark(Mark { name, date, height })
+}
+
+// 5/3/2019 is refused, since it's in March for some families and in May for others.
+fn parse_date(text: Str) -> time.Date? {
+  [day, month, year] = text.words().list() else return time.Date.parse(text)
+  if month.size < 3 or year.size != 4 { return none }
+  index =
+    try time.month_names.find_where(name => name.lower_ascii().starts_with(month.lower_ascii()))
+  time.Date.of(try year.to_int(), index + 1, try day.to_int())
+}

@@ -1,0 +1,28 @@
+const fifth_of_march = time.Date { year: 2019, month: 3, day: 5 }
+
+test "the ways to write a mark" {
+  line = each("Ann,2019-03-05,104.5", " Ann , 5 Mar 2019 , 104.5 cm", "Ann\t5 march 2019\t104.5")
+  expect parse_line(line, :cm)
+    == :mark(Mark { name: "Ann", date: fifth_of_march, height: 1_045_000 })
+}
+
+expect parse_line("Ann, 2019-03-05, Born", :cm)
+  == :birth(Birth { name: "Ann", date: fifth_of_march })
+
+expect parse_line("Ann, 2019-03-05", :cm) == :unreadable(:wrong_shape)
+expect parse_line("Ann, 2019-03-05, 104,5", :cm) == :unreadable(:wrong_shape)
+expect parse_line(", 2019-03-05, 104", :cm) == :unreadable(:no_name)
+expect parse_line("Ann, 2019-03-05, smudged", :cm) == :unreadable(:bad_height)
+
+test "dates that are unclear or don't exist" {
+  expect parse_date(each("5/3/2019", "2019-02-29", "31 Apr 2019", "5 Ma 2019", "5 Mar 19")) is none
+}
+
+test "only blank lines, comments and headings are passed over" {
+  text = "\u{feff}Name,Date,Height\r\n\r\n# the left side\r\nAnn, 2019-03-05, 104\r\nsmudge"
+  expect parse(text, :cm).map(entry => entry.line) == [4, 5]
+}
+
+test "any text can be read" (text: Text, units: Units) {
+  expect parse(text, units).size <= text.lines().size
+}

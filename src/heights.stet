@@ -1,0 +1,82 @@
+// Heights, as people write them on a doorframe and as we show them.
+
+// In micrometers, so that both 0.1 cm and 1/8 inch are whole numbers. The top of the range, 1 km,
+// is far above anyone's head, so that a height with its decimal point left out can still be read
+// and then explained.
+pub type Height = Int where 0 <= it <= 1_000_000_000
+
+pub const millimeter = 1_000
+pub const centimeter = 10_000
+const meter = 1_000_000
+const inch = 25_400
+const foot = 12 * inch
+
+pub table Units | length: Int {
+  cm            | centimeter
+  inches        | inch
+}
+
+// An ending comes before any shorter one that it ends with.
+const endings: [(Str, Int); 6] = [
+  ("cm", centimeter),
+  ("mm", millimeter),
+  ("m", meter),
+  ("inches", inch),
+  ("in", inch),
+  ("\"", inch),
+]
+
+// Reads a height such as 104.5, 104.5 cm, 1.04 m, 41 1/8 in, 3 ft 5 in or 3'5". A number alone is
+// in `units`.
+pub fn parse(text: Str, units: Units) -> Height? {
+  plain = text.lower_ascii().replace("’", "'").replace("”", "\"").replace("''", "\"")
+  micrometers = match plain.replace("feet", "'").replace("ft", "'").cut('\'') {
+    (feet, some(inches)) => try parse_feet_and_inches(feet, inches)
+    (length, none) => try parse_length(length, units)
+  }
+
+  Height.of(try micrometers.round().to_int())
+}
+
+fn parse_feet_and_inches(feet: Str, inches: Str) -> F64? {
+  whole_feet = try parse_decimal(feet.trim())
+  rest = if inches.is_blank() { 0.0 } else { try parse_length(inches, :inches) }
+  whole_feet * F64(foot) + rest
+}
+
+fn parse_length(text: Str, units: Units) -> F64? {
+  for (ending, length) in endings {
+    if text.trim().strip_suffix(ending) is some(number) {
+      return (try parse_number(number)) * F64(length)
+    }
+  }
+
+  (try parse_number(text)) * F64(units.length)
+}
+
+fn parse_number(text: Str) -> F64? {
+  match text.words().list() {
+    [number] => parse_decimal(number) else parse_fraction(number)
+    [whole, fraction] => (try parse_decimal(whole)) + (try parse_fraction(fraction))
+    else => none
+  }
+}
+
+// A fraction has to be below 1, since 411/2 is more likely 41 1/2 than 205.5.
+fn parse_fraction(text: Str) -> F64? {
+  (above, some(below)) = text.cut('/') else return none
+  numerator = try parse_decimal(above)
+  denominator = try parse_decimal(below)
+  if numerator < denominator { numerator / denominator } else { none }
+}
+
+// Unlike `to_float`, this refuses signs, exponents and words such as "nan".
+fn parse_decimal(text: Str) -> F64? {
+  if text.bytes.all(byte => byte.is_digit() or byte == '.') { text.to_float() } else { none }
+}
+
+// As in "104.5 cm" or "41.1 in".
+pub fn show(height: Height, units: Units) -> Text {
+  tenths = (height * 10 + units.length / 2) / units.length
+  "{tenths / 10}.{tenths % 10} {if units is :cm { "cm" } else { "in" }}"
+}

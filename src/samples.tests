@@ -1,0 +1,31 @@
+// Families for the other modules' tests.
+import time
+import ./entries
+import ./family { Family }
+
+pub const today = time.Date { year: 2027, month: 1, day: 8 }
+
+pub fn family_of(text: Str) -> Family { family.review(entries.parse(text, :cm), today) }
+
+// A generated line of a list. There are few names and dates, so that they often meet, and most
+// heights are near enough to be believed.
+pub type Line = born(Name, Step) | mark(Name, Step, u8) | smudge(Text)
+pub type Name = ann | ben | cy
+pub type Step = Int where 0 <= it <= 40
+
+pub fn list_of(lines: [Line]) -> Text {
+  var text = "ann, 2018-01-01, born\nben, 2019-01-01, born\n"
+  for line in lines {
+    text += match line {
+      :born(name, step) => "{name.name}, {date_at(step)}, born\n"
+      :mark(name, step, extra) => "{name.name}, {date_at(step)}, {50 + 2 * step + extra % 32}\n"
+      :smudge(smudge) => "{smudge}\n"
+    }
+  }
+
+  text
+}
+
+fn date_at(step: Step) -> time.Date {
+  time.Date { year: 2018 + step / 4, month: 1 + step % 4 * 3, day: 1 }
+}

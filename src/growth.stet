@@ -82,6 +82,8 @@ pub fn Child.stature_at(self, age: Int) -> Stature {
 
 pub fn Child.last_mark(self) -> Measurement { @marks[@marks.size - 1] }
 
+pub fn Child.date_at(self, age: Age) -> time.Date { time.Date.from_day_number(@born + age) }
+
 pub proof fn matches_marks(child: Child, mark: Measurement) {
   require child.marks.has(mark)
   claim child.stature_at(mark.age) == :measured(mark.height)

@@ -111,7 +111,7 @@ fn best_runs(candidates: [Candidate]) -> List<Run> {
       if conflict(candidates[previous], candidate) is not none { continue }
       surprise = runs[previous].surprise + step_surprise(candidates[previous], candidate)
       run = Run { size: runs[previous].size + 1, surprise, previous }
-      if run.beats(best) { best = run }
+      if not best.beats(run) { best = run }  // Of two equal marks, this keeps the first.
     }
 
     runs.push(best)

@@ -1,0 +1,73 @@
+// Tells the parent which marks were used, and which to check against the doorframe.
+import printf
+import ./family { Family, Reason, SetAside }
+import ./growth { Child }
+import ./heights { Units }
+import ./screening { Disagreement }
+import ./typical
+
+pub fn write(household: Family, units: Units) -> Text {
+  var lines = household.children.map(child => summary(child))
+  if lines.size > 0 { lines.push("") }
+
+  count = household.set_aside.size
+  lines.push(match count {
+    0 => "Nothing was set aside."
+    else => "Set aside {count.with_noun("line", "lines")}, to check before you paint:"
+  })
+
+  for listed in household.set_aside {
+    lines.push("  line {listed.entry.line}: {listed.entry.text.replace("\t", ", ")}")
+    lines.push("    {explain(listed.reason, units)}{suggestion(listed, household, units)}")
+  }
+
+  lines.map(line => printf.replace_control_chars(line) + "\n").join("")
+}
+
+fn summary(child: Child) -> Text {
+  first = child.date_at(child.marks[0].age)
+  last = child.date_at(child.last_mark().age)
+  period = if first == last { "on {first}" } else { "from {first} to {last}" }
+  "{child.name}: used {child.marks.size.with_noun("mark", "marks")}, {period}"
+}
+
+fn explain(reason: Reason, units: Units) -> Text {
+  match reason {
+    :unreadable(flaw) => flaw.message
+    :no_birth_date =>
+      "this name has no birth date: check it, or add a line like `Ann, 2015-06-01, born`"
+    :two_birth_dates => "this name has more than one birth date"
+    :no_usable_marks => "this name has no marks that can be used"
+    :before_birth(born) => "dated before their birth on {born}"
+    :in_the_future => "dated in the future"
+    :too_old => "dated more than a lifetime after their birth"
+    :impossible_height(age) => {
+      usual = heights.show(typical.height(age), units)
+      "too far from the usual {usual} at that age: check the units and the year"
+    }
+    :disagrees(found) => explain_disagreement(found, units)
+  }
+}
+
+fn explain_disagreement(found: Disagreement, units: Units) -> Text {
+  days = found.mark.age - found.kept.age
+  other = "line {found.kept.line}"
+  height = heights.show(found.kept.height, units)
+  gap = "{days.abs().with_noun("day", "days")} {if days > 0 { "earlier" } else { "later" }}"
+  match found.conflict {
+    :repeated => "repeats {other}"
+    :same_day => "{other} says {height} on the same day"
+    :shrinks => "they'd have shrunk, as {other} says {height} {gap}"
+    :too_fast => "too much growth, as {other} says {height} {gap}"
+    :too_slow => "too little growth, as {other} says {height} {gap}"
+  }
+}
+
+// Only a height between two accepted marks is offered as a correction.
+fn suggestion(listed: SetAside, household: Family, units: Units) -> Text {
+  if listed.reason is :disagrees(Disagreement { conflict: :repeated | :same_day, .. }) { return "" }
+  :mark(mark) = listed.entry.content else return ""
+  child = family.find_child(household.children, mark.name) else return ""
+  :measured(height) = child.stature_at(mark.date.day_number() - child.born) else return ""
+  " (the other marks suggest {heights.show(height, units)})"
+}

@@ -1,0 +1,38 @@
+import ./samples { family_of }
+
+const ann = """
+  Ann, 2015-06-01, born
+  Ann, 2020-06-01, 110
+  Ann, 2021-06-01, 116
+  Ann, 2022-06-01, 122
+  """
+
+// The explanation that the report gives when this line is added to Ann's.
+fn explanation(line: Str) -> Text { write(family_of("{ann}\n{line}"), :cm).lines()[4].trim() }
+
+expect write(family_of(ann), :cm)
+  == "Ann: used 3 marks, from 2020-06-01 to 2022-06-01\n\nNothing was set aside.\n"
+
+test "each kind of disagreement names the other line" {
+  expect explanation("Ann, 2021-06-01, 116") == "repeats line 3"
+  expect explanation("Ann, 2021-06-01, 119") == "line 3 says 116.0 cm on the same day"
+  expect explanation("Ann, 2022-05-31, 123")
+    == "they'd have shrunk, as line 4 says 122.0 cm 1 day later (the other marks suggest 122.0 cm)"
+  expect explanation("Ann, 2022-07-01, 132")
+    == "too much growth, as line 4 says 122.0 cm 30 days earlier"
+  expect explanation("Ann, 2026-06-01, 123")
+    == "too little growth, as line 4 says 122.0 cm 1,461 days earlier"
+}
+
+expect write(family_of("{ann}\nAnn, 2022-07-01, 132"), :inches).contains("says 48.0 in")
+expect not write(family_of("\u{1b}[2J"), :cm).has('\u{1b}')
+
+test "every line that's set aside is printed with a reason" (lines: List<samples.Line>) {
+  household = family_of(samples.list_of(lines))
+  printed = write(household, :cm).lines().map(line => copy line)
+  for listed in household.set_aside {
+    at = printed.find_where(line => line.starts_with("  line {listed.entry.line}: "))
+      else panic("line {listed.entry.line} isn't in the report")
+    expect printed[at + 1].starts_with("    ") and not printed[at + 1].is_blank()
+  }
+}

@@ -29,3 +29,17 @@ pub fn list_of(lines: [Line]) -> Text {
 fn date_at(step: Step) -> time.Date {
   time.Date { year: 2018 + step / 4, month: 1 + step % 4 * 3, day: 1 }
 }
+
+// Ben is two years younger than Ann. He passes her in 2024, and age for age, as a toddler.
+pub const siblings = """
+  Ann, 2010-01-01, born
+  Ann, 2011-01-01, 76
+  Ann, 2015-01-01, 108
+  Ann, 2023-01-01, 152
+  Ann, 2025-01-01, 156
+  Ben, 2012-01-01, born
+  Ben, 2013-01-01, 74
+  Ben, 2017-01-01, 111
+  Ben, 2023-01-01, 148
+  Ben, 2024-12-01, 160
+  """

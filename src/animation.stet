@@ -1,0 +1,55 @@
+// SVG's own animation elements. Each one lasts for the whole movie and repeats, so all stay in
+// step.
+//
+// `Html` won't interpolate into an <animate>, so this module alone uses `markup.any_html`. It takes
+// only numbers, cases and finished Html, so no text from the parent's list can get in unescaped.
+import markup
+import ./schedule { Span }
+
+pub data Reel { length: Duration }
+
+// Shows `content` only during `spans`, which are in order and don't overlap. A viewer that can't
+// animate shows the movie's last frame, here and in the other functions.
+pub fn Reel.during(self, spans: [Span], content: Html) -> Html {
+  switch = @switch("display", spans, "inline", "none")
+  display: Literal = if @lasts_to_end(spans) { "inline" } else { "none" }
+  "<g display='{display}'>{switch}{content}</g>"
+}
+
+fn Reel.lasts_to_end(self, spans: [Span]) -> Bool {
+  spans.any(span => span.start < span.end and span.end >= @length)
+}
+
+fn Reel.switch(self, attribute: Literal, spans: [Span], inside: Str, outside: Str) -> Html {
+  var keys: List<(Duration, Text)> = [(0s, outside)]
+  for span in spans {
+    if span.start >= span.end { continue }
+    if keys[keys.size - 1].0 == span.start { _ = keys.pop() }
+    keys.push((span.start, inside))
+    if span.end < @length { keys.push((span.end, outside)) }
+  }
+
+  @element("animate attributeName='{attribute}' calcMode='discrete'", keys)
+}
+
+pub type Transform = scale | translate
+
+// A transform's two numbers at one moment. The first key is at 0 and the last is at the reel's end.
+pub data Key { at: Duration, x: F64, y: F64 }
+
+// Changes the transform of `content` evenly from each key to the next.
+pub fn Reel.transformed(self, transform: Transform, keys: [Key], content: Html) -> Html {
+  values = keys.map(key => (key.at, "{key.x.round_to(6)} {key.y.round_to(6)}"))
+  change = @element("animateTransform attributeName='transform' type='{transform.name}'", values)
+  "<g transform='{transform.name}({values[values.size - 1].1})'>{change}{content}</g>"
+}
+
+fn Reel.element(self, head: Str, keys: [(Duration, Text)]) -> Html {
+  seconds = @length.float_seconds()
+  times =
+    keys.map(key => (key.0.float_seconds() / seconds).round_to(9).without_exponent()).join(";")
+  values = keys.map(key => key.1).join(";")
+  markup.any_html(
+    "<{head} dur='{seconds}s' repeatCount='indefinite' keyTimes='{times}' values='{values}'/>"
+  )
+}

@@ -44,6 +44,36 @@ pub fn Reel.transformed(self, transform: Transform, keys: [Key], content: Html) 
   "<g transform='{transform.name}({values[values.size - 1].1})'>{change}{content}</g>"
 }
 
+pub data Corner { x: F64, y: F64 }
+
+// Some closed shapes at one moment. Every key of a path has the same numbers of shapes and corners.
+pub data ShapeKey { at: Duration, shapes: List<List<Corner>> }
+
+// A path with rounded corners, which changes evenly from each key to the next.
+pub fn Reel.path(self, keys: [ShapeKey], radius: F64) -> Html {
+  values = keys.map(key => (key.at, key.shapes.map(shape => rounded(shape, radius)).join("")))
+  "<path d='{values[values.size - 1].1}'>{@element("animate attributeName='d'", values)}</path>"
+}
+
+fn rounded(corners: [Corner], radius: F64) -> Text {
+  var path = ""
+  for at, corner in corners {
+    entry = toward(corner, corners[(at - 1).floor_mod(corners.size)], radius)
+    exit = toward(corner, corners[(at + 1) % corners.size], radius)
+    path.add("{if at == 0 { "M" } else { "L" }}{entry.pair()}Q{corner.pair()} {exit.pair()}")
+  }
+
+  path + "Z"
+}
+
+// Goes `distance` along an edge, but not past its middle.
+fn toward(start: Corner, end: Corner, distance: F64) -> Corner {
+  share = min(distance / (end.x - start.x).hypot(end.y - start.y), 0.5)
+  Corner { x: start.x + (end.x - start.x) * share, y: start.y + (end.y - start.y) * share }
+}
+
+fn Corner.pair(self) -> Text { "{@x.to_fixed(0)} {@y.to_fixed(0)}" }
+
 fn Reel.element(self, head: Str, keys: [(Duration, Text)]) -> Html {
   seconds = @length.float_seconds()
   times =

@@ -75,6 +75,8 @@ fn parse_decimal(text: Str) -> F64? {
   if text.bytes.all(byte => byte.is_digit() or byte == '.') { text.to_float() } else { none }
 }
 
+pub fn meters(height: Height) -> F64 { F64(height) / F64(meter) }
+
 // As in "104.5 cm" or "41.1 in".
 pub fn show(height: Height, units: Units) -> Text {
   tenths = (height * 10 + units.length / 2) / units.length

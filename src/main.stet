@@ -1,45 +1,66 @@
-// The command: reads the list of marks, and reports on it.
+// The command: reads the list of marks, and writes the movie and the report.
 import cli
 import io
 import time
 import ./entries
 import ./family
 import ./heights { Units }
+import ./movie
 import ./report
+import ./timeline { Alignment }
 
-// Checks the height marks from a doorframe. Each line of FILE is `name, date, height`, and each
-// child also needs a line `name, date, born`.
+// Turns the height marks from a doorframe into an animated SVG, and reports the doubtful ones.
+// Each line of FILE is `name, date, height`, and each child also needs `name, date, born`.
 data Options {
-  file: cli.FileOrDash,
+  file: cli.File,
+  out: cli.File?,  // save the movie here; otherwise it's printed, with the report on standard error
+  alignment: Alignment = :date,  // follow the calendar, or start everyone at birth together
   units: Units = :cm,  // for heights that are shown, or were written as a number alone
 }
 
-Options is cli.Cli { file as "FILE", units as "--units" }
-
-fn read_list(file: cli.FileOrDash) -> Text {
-  bytes = io.reader_or_stdin(file.path()).read_all()
-  bytes.into_text() else fail NotText {}
+Options is cli.Cli {
+  file as "FILE", out as "-o --out SVG", alignment as "--by", units as "--units"
 }
 
-type NotText {}
+type Refusal = not_text | would_overwrite_list
+
+fn read_list(options: Options) -> Text {
+  if options.out is some(out) and io.is_same_file(options.file.path(), out.path()) {
+    fail Refusal.would_overwrite_list
+  }
+
+  bytes = io.reader(options.file.path()).read_all()
+  bytes.into_text() else fail Refusal.not_text
+}
 
 // The date in the time zone that's furthest ahead, so that no mark from today is in the future.
 fn latest_today() -> time.Date { time.date(Clock.now() + 14h) }
 
+fn write_results(household: family.Family, options: Options) {
+  if household.children.size > 0 {
+    svg = movie.draw(household.children, options.alignment, options.units)
+    io.save_or_print(options.out?.path(), add => add(svg))
+  }
+
+  findings = report.write(household, options.units)
+  if options.out is none { io.print_error(findings.trim_end()) } else { io.write_stdout(findings) }
+}
+
 fn main() -> u8 {
   options = cli.read<Options>("doorframe") catch e { return cli.report(e) }
-  list = read_list(options.file) catch e {
+  list = read_list(options) catch e {
     return match e {
-      NotText(_) => io.report(2, "doorframe: the list isn't UTF-8 text")
+      Refusal(:not_text) => io.report(2, "doorframe: the list isn't UTF-8 text")
+      Refusal(:would_overwrite_list) => io.report(2, "doorframe: --out would overwrite the list")
       io.Error(error) => io.report(2, "doorframe: {error}")
     }
   }
 
   household = family.review(entries.parse(list, options.units), latest_today())
-  io.write_stdout(report.write(household, options.units)) catch e {
-    return io.report(3, "doorframe: the output is incomplete: {e}")
+  write_results(household, options) catch e { return io.report(3, "doorframe: can't write: {e}") }
+  if household.children.is_empty() {
+    return io.report(1, "doorframe: there's no movie, since no mark could be used")
   }
 
-  if household.children.is_empty() { return io.report(1, "doorframe: no mark could be used") }
   0
 }

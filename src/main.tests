@@ -1,5 +1,5 @@
 // These tests run the real main on a simulated machine.
-import server/scenarios { CommandResult, run_command }
+import server/scenarios { CommandResult, read_file, run_command, write_file }
 
 const list = "Ann, 1995-06-01, born\nAnn, 2000-06-01, 110\nAnn, 2000-07-01, 131\n"
 
@@ -16,18 +16,44 @@ fn with_tool(scene: fn()) {
   scenarios.run(main, autostart: false, files: [("marks", list), ("binary", [0xff])], scene)
 }
 
-test "reports on a file or on standard input" with scenarios {
+test "saves the movie and prints the report, or else prints both" with scenarios {
   with_tool(() => {
-    expect run_command("marks") == CommandResult { stdout: expected_report }
-    expect run_command("-", input: list) == CommandResult { stdout: expected_report }
+    expect run_command("marks -o a.svg") == CommandResult { stdout: expected_report }
+    saved = read_file("a.svg") else panic("the movie was saved")
+    expect saved.starts_with("<svg ") and saved.ends_with("</svg>\n")
+    expect run_command("marks") == CommandResult { stdout: saved, stderr: expected_report }
+    expect run_command("marks --by age").stdout != saved
   })
+}
+
+test "the list is never overwritten" with scenarios {
+  with_tool(() => {
+    expect run_command("marks -o ./marks")
+      == CommandResult { exit_code: 2, stderr: "doorframe: --out would overwrite the list\n" }
+    expect read_file("marks") == list
+  })
+}
+
+test "with no usable marks, there's a report but no movie" with scenarios {
+  with_tool(() => {
+    write_file("marks", "Ann, 2000-06-01, 110")
+    ran = run_command("marks -o a.svg")
+    expect ran.exit_code == 1 and ran.stdout.contains("line 1: Ann, 2000-06-01, 110")
+    expect read_file("a.svg") is none
+    write_file("marks", "")
+    expect run_command("marks").exit_code == 1
+  })
+}
+
+test "a movie that can't be saved" with scenarios {
+  with_tool(() => { expect run_command("marks -o missing/a.svg").exit_code == 3 })
 }
 
 test "a number alone is in the chosen units" with scenarios {
   with_tool(() => {
-    input = "Ann, 1995-06-01, born\nAnn, 2000-06-01, 43"
-    expect run_command("- --units inches", input: input).exit_code == 0
-    expect run_command("-", input: input).exit_code == 1
+    write_file("marks", "Ann, 1995-06-01, born\nAnn, 2000-06-01, 43")
+    expect run_command("marks --units inches").exit_code == 0
+    expect run_command("marks").exit_code == 1
   })
 }
 

@@ -19,7 +19,7 @@ expect_text() {
 }
 
 printf 'Ann, 2015-06-01, born\nAnn, 2020-06-01, 110\nAnn, 2999-06-01, 116\n' > marks
-expect_exit 0 "$PROGRAM" marks
+expect_exit 0 "$PROGRAM" marks -o movie.svg
 expect_text out 'dated in the future'
 
 expect_exit 2 "$PROGRAM" missing

@@ -5,7 +5,7 @@ Theo, 2012-09-02, born
 Juno, 2017-05-26, born
 
 Mum, 2016-12-25, 163.5
-Mum, 2025-12-25, 163.5
+Mum, 2026-09-02, 163.5
 
 Maya, 2011-03-14, 74
 Maya, 2012-04-02, 86
@@ -20,7 +20,7 @@ Maya, 2020-04-11, 137.5
 Maya, 2021-03-14, 144
 Maya, 2022-07-02, 153
 Maya, 2023-12-25, 158.5
-Maya, 2025-12-25, 160.5
+Maya, 2026-09-02, 160.5
 
 Theo, 2011-09-02, 77
 Theo, 2014-08-30, 89
@@ -44,4 +44,4 @@ Juno, 2 Jul 2022, 109.5
 Juno, 9 Jul 2022, 109
 Juno, 25 Dec 2023, 119
 Juno, 2 Sep 2024, smudged
-Juno, 25 Dec 2025, 131
+Juno, 2 Sep 2026, 135

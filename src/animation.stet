@@ -16,6 +16,25 @@ pub fn Reel.during(self, spans: [Span], content: Html) -> Html {
   "<g display='{display}'>{switch}{content}</g>"
 }
 
+// A color as 0xRRGGBB.
+pub type Color = Int where 0 <= it <= 0xffffff
+
+pub fn css(color: Color) -> Text { "#{color.hex(6)}" }
+
+// Fills `content` with the color `inside` during `spans`, and otherwise with `outside`.
+pub fn Reel.filled(self, spans: [Span], inside: Color, outside: Color, content: Html) -> Html {
+  switch = @switch("fill", spans, css(inside), css(outside))
+  "<g fill='{css(if @lasts_to_end(spans) { inside } else { outside })}'>{switch}{content}</g>"
+}
+
+// Outlines `content` only during `spans`. Chromium won't animate a stroke to `none`, so this
+// changes its opacity.
+pub fn Reel.outlined(self, spans: [Span], color: Color, content: Html) -> Html {
+  switch = @switch("stroke-opacity", spans, "1", "0")
+  opacity = if @lasts_to_end(spans) { 1 } else { 0 }
+  "<g stroke='{css(color)}' stroke-opacity='{opacity}'>{switch}{content}</g>"
+}
+
 fn Reel.lasts_to_end(self, spans: [Span]) -> Bool {
   spans.any(span => span.start < span.end and span.end >= @length)
 }

@@ -1,7 +1,8 @@
 // Draws a person who's always 1,000 units tall, from their soles at y = 0 to the top of their hair
 // at y = -1000. Only their proportions change here, so scaling them gives an exact height.
 import markup
-import ./animation { Corner, Key, Reel, ShapeKey }
+import ./animation { Color, Corner, Key, Reel, ShapeKey }
+import ./schedule { Span }
 import ./typical { Age }
 
 // Heights above the floor, and distances from the body's middle.
@@ -24,8 +25,8 @@ fn build_at(age: Age) -> Build {
     head,
     shoulder_height: 1000.0 - head - (20.0 * maturity - 4.0),
     hip_height: 320.0 + 175.0 * maturity,
-    shoulder: 128.0 - 16.0 * maturity,
-    waist: 136.0 - 58.0 * maturity,
+    shoulder: 124.0 - 24.0 * maturity,
+    waist: 136.0 - 62.0 * maturity,
     hip: 128.0 - 42.0 * maturity,
     arm: 70.0 - 28.0 * maturity,
   }
@@ -36,7 +37,7 @@ type Part = neck | arm | leg | shoe | shirt
 
 fn Build.outline(self, part: Part) -> List<(F64, F64)> {
   top = @shoulder_height
-  wrist = @hip + 22.0  // the inner side
+  wrist = @hip + 16.0  // the inner side
   hand_height = @hip_height - 55.0
   ankle = @hip * 0.82  // the outer side
   sleeve = top - (top - @hip_height) * 0.38
@@ -56,7 +57,8 @@ fn Build.outline(self, part: Part) -> List<(F64, F64)> {
     ]
     :shoe => [(@hip * 0.16, 48.0), (ankle, 48.0), (ankle + 46.0, 0.0), (@hip * 0.14, 0.0)]
     :shirt => [
-      (@shoulder, top),
+      (@head * 0.2, top),
+      (@shoulder, top - 14.0),
       (@shoulder + @arm * 0.75, sleeve),
       (@waist + 6.0, sleeve - 16.0),
       (@waist, (sleeve + @hip_height) / 2.0),
@@ -72,8 +74,7 @@ fn Build.shapes(self, part: Part) -> List<List<Corner>> {
   if part is :arm | :shoe { [right, left] } else { [right + left] }
 }
 
-// Colors, as 0xRRGGBB.
-pub data Look { shirt: Int, trousers: Int, hair: Int }
+pub data Look { shirt: Color, trousers: Color, hair: Color }
 
 const looks = [
   Look { shirt: 0x2a7f86, trousers: 0x33415c, hair: 0x4a3427 },
@@ -86,15 +87,14 @@ const looks = [
 
 pub fn look_at(place: Size) -> Look { looks[place % looks.size] }
 
-pub fn css(color: Int) -> Text { "#{color.hex(6)}" }
-
 const skin = 0xe2b08a
 const shoe_leather = 0x3a302b
 
-// `ages` gives the figure's age at some moments, from the start of the reel to its end.
-pub fn draw(reel: Reel, look: Look, ages: [(Duration, Age)]) -> Html {
+// `ages` gives the figure's age at some moments, from the start of the reel to its end. During
+// `guesses` it's a pale sketch with a dashed outline.
+pub fn draw(reel: Reel, look: Look, ages: [(Duration, Age)], guesses: [Span]) -> Html {
   builds = ages.map(((at, age)) => (at, build_at(age)))
-  parts: List<(Part, Int)> = [
+  parts: List<(Part, Color)> = [
     (:neck, skin),
     (:arm, skin),
     (:leg, look.trousers),
@@ -104,25 +104,46 @@ pub fn draw(reel: Reel, look: Look, ages: [(Duration, Age)]) -> Html {
   var body = List<Html>()
   for (part, color) in parts {
     keys = builds.map(((at, build)) => ShapeKey { at, shapes: build.shapes(part) })
-    body.push(paint(color, reel.path(keys, 26.0)))
+    body.push(paint(reel, guesses, color, reel.path(keys, 26.0)))
   }
 
   sizes = builds.map(((at, build)) => Key { at, x: build.head / 100.0, y: build.head / 100.0 })
-  "{body}<g transform='translate(0 -1000)'>{reel.transformed(:scale, sizes, head(look))}</g>"
+  grown_head = reel.transformed(:scale, sizes, head(reel, look, guesses))
+  whole: Html = """
+    <g stroke-width='5' stroke-dasharray='16 11'>{body}</g>
+    <g stroke-width='2.6' stroke-dasharray='8 6' transform='translate(0 -1000)'>{grown_head}</g>
+    """
+  reel.outlined(guesses, look.shirt, whole)
 }
 
 // It's 100 units tall, and hangs from y = 0.
-fn head(look: Look) -> Html {
-  face = paint(skin, "<ellipse cy='53' rx='42' ry='48'/>")
-  hair =
-    paint(look.hair, "<path d='M-43 56C-52 16-28 0 0 0S52 16 43 56Q38 36 22 27Q-8 42-36 36Z'/>")
+fn head(reel: Reel, look: Look, guesses: [Span]) -> Html {
+  hair = paint(
+    reel,
+    guesses,
+    look.hair,
+    "<path d='M0 0C-38 0-53 26-50 58Q-49 80-36 82H36Q49 80 50 58C53 26 38 0 0 0Z'/>",
+  )
+  face = paint(
+    reel,
+    guesses,
+    skin,
+    "<path d='M-40 48Q-4 46 18 27Q28 42 40 48C44 82 24 101 0 101S-44 82-40 48Z'/>",
+  )
   """
-    {face}{hair}
+    {hair}{face}
     <g fill='#3a302b' stroke='none'>
-    <circle cx='-16' cy='58' r='4.5'/><circle cx='16' cy='58' r='4.5'/>
-    <path d='M-14 76Q0 92 14 76Q0 83-14 76Z'/>
+    <circle cx='-16' cy='62' r='4.5'/><circle cx='16' cy='62' r='4.5'/>
+    <path d='M-14 78Q0 94 14 78Q0 85-14 78Z'/>
     </g>
     """
 }
 
-fn paint(color: Int, shapes: Html) -> Html { "<g fill='{css(color)}'>{shapes}</g>" }
+fn paint(reel: Reel, guesses: [Span], color: Color, shapes: Html) -> Html {
+  reel.filled(guesses, faded(color), color, shapes)
+}
+
+// Takes each channel most of the way to white.
+fn faded(color: Color) -> Color {
+  [16, 8, 0].sum(shift => (255 - (255 - ((color >> shift) & 255)) / 4) << shift)
+}

@@ -1,6 +1,8 @@
 // Puts the movie together as one animated SVG.
 import markup
+import time
 import ./animation { Key, Reel }
+import ./captions
 import ./figure
 import ./growth { Child }
 import ./heights { Height, Units }
@@ -37,6 +39,7 @@ fn Movie.svg(self) -> Html {
       font-family='Verdana, DejaVu Sans, sans-serif' fill='{stage.ink}'>
     <title>Growing up by the doorframe</title>
     {@stage.room(@units)}
+    {@heading()}
     {people}
     </svg>
     """
@@ -62,12 +65,100 @@ fn Movie.key_ages(self, child: Child, ages: [Int]) -> List<(Duration, typical.Ag
 
 fn Movie.person(self, place: Size) -> Html {
   child = @children[place]
-  body = figure.draw(@reel, figure.look_at(place), @key_ages(child, typical.milestones))
+  body =
+    figure.draw(@reel, figure.look_at(place), @key_ages(child, typical.milestones), @guesses(child))
   grown = @reel.transformed(:scale, @height_keys(child), body)
   standing: Html =
     "<g id='figure-{place}' transform='scale({@stage.pixels_per_meter / 1000.0})'>{grown}</g>"
-  present = @reel.during([@span(child, 0, @final_age(child))], standing)
+  present = @reel.during([@span(child, 0, @final_age(child))], "{standing}{@labels(place)}")
   "<g id='person-{place}' transform='translate({@stage.place_x(place)} {stage.floor})'>{present}</g>\n"
+}
+
+// When a child's height is a guess: before their first mark, and after their last.
+fn Movie.guesses(self, child: Child) -> List<Span> {
+  [
+    @span(child, 0, child.marks[0].age - 1),
+    @span(child, child.last_mark().age + 1, @final_age(child)),
+  ]
+}
+
+// A child's name, height and age, on the floor in front of them.
+fn Movie.labels(self, place: Size) -> Html {
+  child = @children[place]
+  timeline = @schedule.timeline
+  height = @ticker(day => captions.height(timeline.stature_on(child, day), @units))
+  age = @ticker(day => if timeline.alignment is :date {
+    captions.age(child, timeline.age_on(child, day))
+  } else {
+    ""
+  })
+
+  size = stage.font_size(child.name, 20.0, stage.place_width)
+  color = animation.css(figure.look_at(place).shirt)
+  """
+    <g text-anchor='middle'>
+    <text y='34' font-size='{size}' font-weight='bold' fill='{color}'>{child.name}</text>
+    <g id='height-{place}' transform='translate(0 58)' font-size='15'>{height}</g>
+    <g id='age-{place}' transform='translate(0 80)' font-size='13' fill='#6d5c42'>{age}</g>
+    </g>
+    """
+}
+
+// Text that shows each day's caption while that day is on screen.
+fn Movie.ticker(self, caption_on: fn(Int) -> Text) -> List<Html> {
+  timeline = @schedule.timeline
+  var spans = Map<Text, List<Span>>(), since = timeline.first_day, caption = caption_on(since)
+  for day in timeline.first_day..=timeline.last_day {
+    next = if day < timeline.last_day { caption_on(day + 1) } else { "" }
+    if next == caption { continue }
+    if caption != "" {
+      spans.get_or_insert(caption, []).push(@schedule.span(since, day))
+    }
+
+    since = day + 1
+    caption = next
+  }
+
+  spans.map((text, times) => @reel.during(times, "<text>{text}</text>"))
+}
+
+// The title, the key to guesses, and the date or the age that the movie has reached.
+fn Movie.heading(self) -> Html {
+  is_by_date = @schedule.timeline.alignment is :date
+  title = if is_by_date { "Growing up by the doorframe" } else { "Everyone at the same age" }
+  years = @ticker(day => if is_by_date {
+    "{time.Date.from_day_number(day).year}"
+  } else {
+    captions.shared_years(day)
+  })
+
+  months = @ticker(day => if is_by_date {
+    captions.month(time.Date.from_day_number(day))
+  } else {
+    captions.shared_months(day)
+  })
+
+  progress = @schedule.key_moments([]).map(((at, day)) => Key { at, x: @share_done(day), y: 1.0 })
+  bar = @reel.transformed(
+    :scale,
+    progress,
+    "<rect y='{stage.ceiling - 4.0}' width='{@stage.width}' height='4' fill='#c9a876'/>",
+  )
+  """
+    <text x='24' y='44' font-size='26' font-family='Georgia, DejaVu Serif, serif'>{title}</text>
+    <circle cx='32' cy='67' r='7' fill='#f3eee6' stroke='#6d5c42' stroke-dasharray='4 3'/>
+    <text x='47' y='72' font-size='13' fill='#6d5c42'>A pale, dashed figure is a guess, from before their first mark or after their last.</text>
+    <g id='clock' text-anchor='end'>
+    <g transform='translate({@stage.width - 24.0} 48)' font-size='34' font-weight='bold'>{years}</g>
+    <g transform='translate({@stage.width - 24.0} 73)' font-size='16' fill='#6d5c42'>{months}</g>
+    </g>
+    {bar}
+    """
+}
+
+fn Movie.share_done(self, day: Int) -> F64 {
+  timeline = @schedule.timeline
+  F64(day - timeline.first_day + 1) / F64(timeline.last_day - timeline.first_day + 1)
 }
 
 // A figure is 1,000 units tall, so scaling it by its height in meters puts it in millimeters.

@@ -42,3 +42,52 @@ test "by age, everyone is there from the start" {
   children = family_of(siblings).children
   expect play(Movie(children, :age, :cm)).shows(each("figure-0", "figure-1"), 0s)
 }
+
+fn check_guesses(list: Str, alignment: Alignment) {
+  children = family_of(list).children
+  if children.is_empty() { return }
+  movie = Movie(children, alignment, :cm)
+  screen = play(movie)
+  timeline = movie.schedule.timeline
+  for place, child in children {
+    (first, last) = (child.marks[0].age, child.last_mark().age)
+    for age in [0, first - 1, first, (first + last) / 2, last, last + 1, movie.final_age(child)] {
+      if age < 0 or not (timeline.first_day <= movie.day_at(child, age) <= timeline.last_day) {
+        continue
+      }
+
+      at = movie.time_at(place, age)
+      is_guess = age < first or age > last
+      expect screen.is_sketched(place, at) == is_guess
+      expect screen.words("height-{place}", at).map(text => text.contains("a guess")) == [is_guess]
+    }
+  }
+}
+
+test "any guess is sketched and labeled as one" (lines: List<Line>, alignment: Alignment) {
+  set_time_limit(120s)
+  check_guesses(samples.list_of(lines), alignment)
+}
+
+test "the captions on the day of a mark" {
+  children = family_of(siblings).children
+  by_date = Movie(children, :date, :cm)
+  at = by_date.time_at(0, children[0].marks[1].age)
+  expect play(by_date).words("clock", at) == ["2015", "January"]
+  expect play(by_date).words("person-0", at) == ["Ann", "108 cm", "age 5"]
+  expect play(by_date).words("person-0", at - 1ms) == ["Ann", "108 cm", "age 4"]
+  expect play(by_date).words("person-1", 0s).is_empty()
+
+  by_age = Movie(children, :age, :inches)
+  at_five = by_age.time_at(0, children[0].marks[1].age)
+  expect play(by_age).words("clock", at_five) == ["Age 5", "and 0 months"]
+  expect play(by_age).words("person-0", at_five) == ["Ann", "3 ft 7 in"]
+  expect play(by_age).words("person-0", 0s) == ["Ann", "1 ft 8 in? (a guess)"]
+}
+
+test "a name can't add markup" {
+  name = "<script>'&\""
+  children = family_of("{name}, 2020-01-01, born\n{name}, 2020-01-01, 50").children
+  expect play(Movie(children, :date, :cm)).words("person-0", 0s)[0] == name
+  expect not draw(children, :date, :cm).contains("<script")
+}

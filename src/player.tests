@@ -61,6 +61,30 @@ fn Player.is_displayed(self, index: Size, at: Duration) -> Bool {
 
 pub fn Player.shows(self, id: Str, at: Duration) -> Bool { @is_displayed(@find(id), at) }
 
+fn Player.is_inside(self, index: Size, ancestor: Size) -> Bool {
+  index == ancestor or (@nodes[index].parent is some(parent) and @is_inside(parent, ancestor))
+}
+
+// The text that's on screen inside an element.
+pub fn Player.words(self, id: Str, at: Duration) -> List<Text> {
+  group = @find(id)
+  var found = List<Text>()
+  for index in group..@nodes.size {
+    if not @is_inside(index, group) { break }
+    if @nodes[index].tag.name == "text" and @is_displayed(index, at) {
+      found.push(@nodes[index].text)
+    }
+  }
+
+  found
+}
+
+pub fn Player.is_sketched(self, place: Size, at: Duration) -> Bool {
+  outline = @nodes[@find("figure-{place}") + 2].animations[0]
+  expect outline.attribute == "stroke-opacity"
+  outline.values[outline.index_at(at)] == "1"
+}
+
 // The heights in meters that a figure moves through, one for each key.
 pub fn Player.key_heights(self, place: Size) -> List<F64> {
   @growth(place).values.map(value => number(value.cut(' ').0))

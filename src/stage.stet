@@ -10,7 +10,7 @@ pub const ink = "#3a302b"
 const door_left = 44.0
 const trim = 20.0
 const column_width = 38.0
-const place_width = 176.0
+pub const place_width = 176.0
 const standard_door = 203 * centimeter
 
 pub type Stage {
@@ -54,6 +54,12 @@ fn Stage.line_start(self) -> F64 { @frame_right() + 70.0 }
 pub fn Stage.place_x(self, place: Size) -> F64 {
   spacing = min((@width - 30.0 - @line_start()) / F64(@places), 1.3 * place_width)
   (@line_start() + spacing * (F64(place) + 0.5)).round()
+}
+
+// The largest size up to `wanted` at which bold `text` is likely to fit in `width`.
+pub fn font_size(text: Str, wanted: F64, width: F64) -> F64 {
+  ems = text.char_list().sum(char => if char.utf8_size() < 3 { 0.72 } else { 1.1 })
+  min(wanted, width / ems).round_to(1)
 }
 
 pub fn Stage.room(self, units: Units) -> Html {

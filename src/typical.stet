@@ -11,6 +11,8 @@ pub fn years(count: Int) -> Int { months(count * 12) }
 
 fn months(count: Int) -> Int { count * 1461 / 48 }
 
+pub fn whole_months(days: Int) -> Int { (days * 48 + 47) / 1461 }
+
 pub const grown_up = years(20)
 
 // (months, millimeters), roughly halfway between the medians for girls and boys.
@@ -73,4 +75,9 @@ expect height(0) == 495_000 and height(years(10)) == 1_382_000 and height(years(
 
 test "progress is made every day" {
   for age in 0..years(25) { expect progress(age) < progress(age + 1) }
+}
+
+test "whole months undoes months" {
+  count = each(1..=100)
+  expect whole_months(months(count)) == count and whole_months(months(count) - 1) == count - 1
 }

@@ -2,6 +2,7 @@
 import time
 import ./growth { Child, Stature }
 import ./heights { Height, Units }
+import ./timeline { Alignment }
 import ./typical
 
 // In whole units, since tenths would go by too fast to read.
@@ -35,4 +36,9 @@ pub fn shared_years(days: Int) -> Text { "Age {typical.whole_months(days) / 12}"
 
 pub fn shared_months(days: Int) -> Text {
   "and {(typical.whole_months(days) % 12).with_noun("month", "months")}"
+}
+
+pub fn overtaking(passer: Str, passed: Str, is_guess: Bool, alignment: Alignment) -> Text {
+  event = "{passer} overtakes {passed}{if alignment is :age { " at this age" } else { "" }}"
+  if is_guess { "{event}? (a guess)" } else { "{event}!" }
 }

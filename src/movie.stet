@@ -6,7 +6,8 @@ import ./captions
 import ./figure
 import ./growth { Child }
 import ./heights { Height, Units }
-import ./schedule { Schedule, Span }
+import ./pencil
+import ./schedule { Pause, Schedule, Span }
 import ./stage { Stage }
 import ./timeline { Alignment, Timeline }
 import ./typical
@@ -34,13 +35,21 @@ fn Movie.new(children: [Child], alignment: Alignment, units: Units) -> Movie {
 
 fn Movie.svg(self) -> Html {
   people = List.filled_by(@children.size, place => @person(place))
+  marks = List.filled_by(@children.size, place => {
+    column = pencil.Column { child: @children[place], place, stage: @stage, units: @units }
+    column.draw(@schedule, @reel)
+  })
+
   """
-    <svg xmlns='http://www.w3.org/2000/svg' viewBox='0 0 {@stage.width} {stage.height}'
+    <svg id='movie' xmlns='http://www.w3.org/2000/svg' viewBox='0 0 {@stage.width} {stage.height}'
       font-family='Verdana, DejaVu Sans, sans-serif' fill='{stage.ink}'>
     <title>Growing up by the doorframe</title>
     {@stage.room(@units)}
     {@heading()}
+    {pencil.definitions()}
+    {marks}
     {people}
+    <g id='overtakings'>{@schedule.pauses.map(pause => @announcement(pause))}</g>
     </svg>
     """
 }
@@ -102,6 +111,30 @@ fn Movie.labels(self, place: Size) -> Html {
     <g id='age-{place}' transform='translate(0 80)' font-size='13' fill='#6d5c42'>{age}</g>
     </g>
     """
+}
+
+// A banner, and a level line across the two heads.
+fn Movie.announcement(self, pause: Pause) -> Html {
+  overtaking = pause.overtaking
+  (passer, passed) = (@children[overtaking.passer], @children[overtaking.passed])
+  level = height_at(passer, @schedule.timeline.age_on(passer, overtaking.day))
+  y = @stage.y(level)
+  left = @stage.place_x(min(overtaking.passer, overtaking.passed)) - 60.0
+  right = @stage.place_x(max(overtaking.passer, overtaking.passed)) + 60.0
+  color = animation.css(figure.look_at(overtaking.passer).shirt)
+  words =
+    captions.overtaking(passer.name, passed.name, overtaking.is_guess, @schedule.timeline.alignment)
+  width = min(560.0, @stage.width - @stage.frame_right() - 80.0)
+  middle = ((left + right) / 2.0).clamp(width / 2.0, @stage.width - width / 2.0 - 14.0)
+  shown: Html = """
+    <path d='M{left} {y}H{right}' stroke='{color}' stroke-width='2' stroke-linecap='round'/>
+    <path d='M{@stage.place_x(overtaking.passer)} {y - 28.0}l4 9 10 1-8 6 3 10-9-6-9 6 3-10-8-6 10-1z' fill='#f2b632'/>
+    <g transform='translate({middle} {stage.ceiling + 10.0})'>
+    <rect x='{-width / 2.0}' width='{width}' height='40' rx='20' fill='{color}'/>
+    <text y='27' font-size='{stage.font_size(words, 20.0, width - 20.0)}' font-weight='bold' text-anchor='middle' fill='#fff'>{words}</text>
+    </g>
+    """
+  @reel.during([pause.span], shown)
 }
 
 // Text that shows each day's caption while that day is on screen.

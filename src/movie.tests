@@ -36,6 +36,7 @@ test "by date, nobody appears before their birth" {
   birth = movie.time_at(1, 0)
   expect screen.shows("figure-0", 0s)
   expect not screen.shows("figure-1", each(0s, birth - 1ms)) and screen.shows("figure-1", birth)
+  expect not screen.words("movie", birth - 1ms).any(text => text.contains("Ben"))
 }
 
 test "by age, everyone is there from the start" {
@@ -90,4 +91,43 @@ test "a name can't add markup" {
   children = family_of("{name}, 2020-01-01, born\n{name}, 2020-01-01, 50").children
   expect play(Movie(children, :date, :cm)).words("person-0", 0s)[0] == name
   expect not draw(children, :date, :cm).contains("<script")
+}
+
+test "a pencil mark appears on its day and stays, unless it was set aside" {
+  children = family_of("{siblings}\nAnn, 2016-01-01, 141").children
+  movie = Movie(children, each(Alignment.all), :cm)
+  screen = play(movie)
+  for place, child in children {
+    for mark in child.marks {
+      at = movie.time_at(place, mark.age)
+      expect not screen.shows_mark(mark.line, at - 1ms) and screen.shows_mark(mark.line, at)
+      expect screen.shows_mark(mark.line, movie.reel.length)
+    }
+  }
+
+  expect screen.has("mark-10") and not screen.has("mark-11")
+}
+
+test "everything stands still while an overtaking is announced" {
+  children = family_of(siblings).children
+  movie = Movie(children, :date, :cm)
+  screen = play(movie)
+  Span { start, end } = movie.schedule.pauses[0].span
+  expect screen.words("overtakings", each(start - 1ms, end)).is_empty()
+  expect screen.height(1, start - 100ms) < screen.height(0, start - 100ms)
+  for at in [start, start + 1s, end - 1ms] {
+    expect screen.words("overtakings", at) == ["Ben overtakes Ann!"]
+    expect screen.words("clock", at) == screen.words("clock", start)
+    expect screen.height(1, at) > screen.height(0, at)
+    for place in 0..2 {
+      expect screen.height(place, at).is_near(screen.height(place, start), 1e-7)
+    }
+  }
+}
+
+test "an overtaking that rests on a guess says so" {
+  children = family_of("{siblings}\nGran, 1950-01-01, born\nGran, 2015-01-01, 158").children
+  movie = Movie(children, :date, :cm)
+  at = movie.schedule.pauses[1].span.start
+  expect play(movie).words("overtakings", at) == ["Ben overtakes Gran? (a guess)"]
 }

@@ -61,6 +61,12 @@ fn Player.is_displayed(self, index: Size, at: Duration) -> Bool {
 
 pub fn Player.shows(self, id: Str, at: Duration) -> Bool { @is_displayed(@find(id), at) }
 
+pub fn Player.has(self, id: Str) -> Bool { @nodes.any(node => node.tag.get("id") == id) }
+
+pub fn Player.shows_mark(self, line: Int, at: Duration) -> Bool {
+  @is_displayed(@find("mark-{line}") + 1, at)
+}
+
 fn Player.is_inside(self, index: Size, ancestor: Size) -> Bool {
   index == ancestor or (@nodes[index].parent is some(parent) and @is_inside(parent, ancestor))
 }

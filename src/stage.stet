@@ -9,7 +9,7 @@ pub const ink = "#3a302b"
 
 const door_left = 44.0
 const trim = 20.0
-const column_width = 38.0
+pub const column_width = 38.0
 pub const place_width = 176.0
 const standard_door = 203 * centimeter
 

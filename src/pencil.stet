@@ -1,0 +1,80 @@
+// The pencil marks on the doorframe, each of which appears on its day.
+import markup
+import time
+import ./animation { Reel }
+import ./figure
+import ./growth { Child, Measurement }
+import ./heights { Units }
+import ./schedule { Schedule, Span }
+import ./stage { Stage }
+
+const writing_time = 500ms
+const label_height = 10.0
+
+// One child's column of marks.
+pub data Column { child: read Child, place: Size, stage: Stage, units: Units }
+
+pub fn Column.draw(self, schedule: Schedule, reel: Reel) -> Html {
+  var drawn = List<Html>()
+  for index, mark in @child.marks {
+    start = schedule.hold(schedule.timeline.day_at(@child, mark.age)).start
+    written = reel.during([Span { start, end: reel.length }], @tick(index, schedule))
+    writing = reel.during([Span { start, end: start + writing_time }], @pencil(mark))
+    if index == 0 {
+      drawn.push(reel.during([Span { start, end: reel.length }], @name()))
+    }
+
+    drawn.push("<g id='mark-{mark.line}'>{written}</g>{writing}\n")
+  }
+
+  color = animation.css(figure.look_at(@place).shirt)
+  "<g fill='{color}' stroke='{color}' text-anchor='middle' font-size='8'>{drawn}</g>"
+}
+
+fn Column.name(self) -> Html {
+  (x, y) = (@stage.column_x(@place), stage.floor - 10.0)
+  size = stage.font_size(@child.name, 10.0, stage.column_width)
+  "<text x='{x}' y='{y}' font-size='{size}' font-weight='bold' stroke='none'>{@child.name}</text>"
+}
+
+// The label goes under the line, unless the mark before is in the way. The tooltip has it all.
+fn Column.tick(self, index: Size, schedule: Schedule) -> Html {
+  mark = @child.marks[index]
+  (x, y) = (@stage.column_x(@place), @stage.y(mark.height))
+  date = @child.date_at(mark.age)
+  has_room = index == 0 or @stage.y(@child.marks[index - 1].height) - y >= label_height
+  words = match schedule.timeline.alignment {
+    :date => "{time.month_names[date.month - 1][..3]} '{(date.year % 100).zero_pad(2)}"
+    :age => "{(F64(mark.age) / 365.25).to_fixed(1)} y"
+  }
+
+  label: Html = if has_room {
+    "<text x='{x}' y='{y + 8.0}' stroke='none'>{words}</text>"
+  } else {
+    ""
+  }
+
+  """
+    <title>{@child.name}, {date.text()}, {heights.show(mark.height, @units)}</title>
+    <path d='M{x - 15.0} {y}h30' stroke-width='1.4' stroke-linecap='round'/>{label}
+    """
+}
+
+// A pencil at the mark, and a level line from there to the top of the child's head.
+fn Column.pencil(self, mark: Measurement) -> Html {
+  (x, y) = (@stage.column_x(@place) + 15.0, @stage.y(mark.height))
+  """
+    <path d='M{x} {y}H{@stage.place_x(@place)}' stroke-dasharray='2 4'/>
+    <use href='#pencil' x='{x}' y='{y}'/>
+    """
+}
+
+pub fn definitions() -> Html {
+  """
+    <defs><g id='pencil' transform='rotate(-50)' stroke='none'>
+    <path d='M0 0L11-4V4Z' fill='#e8cfa6'/><path d='M0 0L5-2V2Z'/>
+    <rect x='11' y='-4' width='32' height='8' fill='#f2b632'/>
+    <rect x='43' y='-4' width='7' height='8' rx='2' fill='#e58b8b'/>
+    </g></defs>
+    """
+}

@@ -124,8 +124,11 @@ fn Movie.announcement(self, pause: Pause) -> Html {
   color = animation.css(figure.look_at(overtaking.passer).shirt)
   words =
     captions.overtaking(passer.name, passed.name, overtaking.is_guess, @schedule.timeline.alignment)
-  width = min(560.0, @stage.width - @stage.frame_right() - 80.0)
-  middle = ((left + right) / 2.0).clamp(width / 2.0, @stage.width - width / 2.0 - 14.0)
+  width = min(560.0, @stage.width - @stage.line_start() - 20.0)
+  middle = ((left + right) / 2.0).clamp(
+    @stage.line_start() + width / 2.0,
+    @stage.width - width / 2.0 - 14.0,
+  )
   shown: Html = """
     <path d='M{left} {y}H{right}' stroke='{color}' stroke-width='2' stroke-linecap='round'/>
     <path d='M{@stage.place_x(overtaking.passer)} {y - 28.0}l4 9 10 1-8 6 3 10-9-6-9 6 3-10-8-6 10-1z' fill='#f2b632'/>

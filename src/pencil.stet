@@ -31,10 +31,14 @@ pub fn Column.draw(self, schedule: Schedule, reel: Reel) -> Html {
   "<g fill='{color}' stroke='{color}' text-anchor='middle' font-size='8'>{drawn}</g>"
 }
 
+// It runs up from the floor, below even a newborn's mark.
 fn Column.name(self) -> Html {
-  (x, y) = (@stage.column_x(@place), stage.floor - 10.0)
-  size = stage.font_size(@child.name, 10.0, stage.column_width)
-  "<text x='{x}' y='{y}' font-size='{size}' font-weight='bold' stroke='none'>{@child.name}</text>"
+  (x, y) = (@stage.column_x(@place) + 4.0, stage.floor - 10.0)
+  size = stage.font_size(@child.name, 12.0, y - @stage.y(35 * heights.centimeter))
+  """
+    <text transform='translate({x} {y}) rotate(-90)' text-anchor='start' font-size='{size}'
+      stroke='none'>{@child.name}</text>
+    """
 }
 
 // The label goes under the line, unless the mark before is in the way. The tooltip has it all.

@@ -1,0 +1,20 @@
+#!/bin/sh
+# Twelve children who were measured every week for 18 years, with a slip in every 50th mark.
+set -eu
+
+python3 - > marks <<'END'
+from datetime import date, timedelta
+for child in range(12):
+    born = date(1990 + child, 1 + child, 1)
+    print(f"Child {child}, {born}, born")
+    for week in range(104, 104 + 18 * 52):
+        height = 85 + (week - 104) * (0.090 + 0.002 * (child % 5)) + (27 if week % 50 == 0 else 0)
+        print(f"Child {child}, {born + timedelta(weeks=week)}, {height:.1f}")
+END
+
+for alignment in date age; do
+  "$PROGRAM" marks --by "$alignment" -o movie.svg > report
+  test "$(grep -c ': used 918 marks' report)" = 12
+  test "$(grep -c '^  line ' report)" = 216
+  test "$(grep -c "id='mark-" movie.svg)" = 11016
+done

@@ -17,3 +17,23 @@
 5. A height from before a child's first mark or after their last is visibly a guess.
 6. The movie pauses when one child overtakes another.
 7. My list of marks is never overwritten. It may be the only copy, once the doorframe is painted.
+
+## Other rules
+- A mark is set aside if it's dated before birth, after today or past the age of 125, or if it's
+  under 55% or over 145% of a typical height for that age.
+- Of the rest, as many as possible are kept such that each step is believable: no shrinking, at most
+  1.5 times typical growth plus 2 cm (and up to 12 cm more for a spurt between 8 and 19), and until
+  11, at least half of typical growth less 2 cm. Ties go to the marks that are closest to typical.
+- Only one mark is used for a child on one day. A repeat is listed too.
+- A name with two different birth dates isn't drawn, and all of its lines are set aside.
+- Names match whatever their case. Dates such as 5/3/2019 are refused, since they're ambiguous.
+- A line that says `name, date, height` is taken as headings and ignored.
+- Guesses, and the shape of the curve between marks, follow one rough growth chart for both sexes.
+  They aren't medical estimates.
+- By date, the movie opens two years before the first mark, or at that child's birth if that's later.
+  Either way it ends on the last mark, holds for 5 seconds, and starts again.
+- A year takes about 2.2 seconds, and much less while nobody on screen is under 20.
+- An overtaking goes from at least 1 mm behind to at least 1 mm ahead. It pauses the movie for 2.5
+  seconds on the day that the lead changes, and is called a guess if either height is one.
+- A pencil mark has no label if the one before is too close, but it always has a tooltip.
+- A viewer that can't animate shows the last frame.

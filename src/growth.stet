@@ -88,6 +88,7 @@ pub proof fn matches_marks(child: Child, mark: Measurement) {
   require child.marks.has(mark)
   claim child.stature_at(mark.age) == :measured(mark.height)
 
+  // Each mark is one of the curve's points.
   if child.curve.points.find(point(mark.age, mark.height)) is some(index) {
     spline.passes_through_points(child.curve, index)
   }

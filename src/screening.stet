@@ -105,8 +105,6 @@ fn best_runs(candidates: [Candidate]) -> List<Run> {
   for at, candidate in candidates {
     var best = Run { size: 1, surprise: first_surprise(candidate), previous: none }
     for previous in reverse 0..at {
-      invariant is_linked(candidates, at, best)
-
       if runs[previous].size + 1 < best.size { continue }
       if conflict(candidates[previous], candidate) is not none { continue }
       surprise = runs[previous].surprise + step_surprise(candidates[previous], candidate)

@@ -161,6 +161,7 @@ proof fn blend_three_grows(
   require is_further(share, later), a <= b <= c
   claim share.blend_three(a, b, c) <= later.blend_three(a, b, c)
 
+  // Both inner blends grow, and so the blend between them does.
   blend_grows(share, later, a, b, a, b)
   blend_grows(share, later, b, c, b, c)
   blend_grows(
@@ -180,6 +181,8 @@ proof fn piece_never_falls(piece: Piece, x: Int, later_x: Int) {
   share = Share { done: x - piece.start.x, width: piece.end.x - piece.start.x }
   later = Share { ..share, done: later_x - piece.start.x }
   (a, b, c, d) = (piece.start.y, piece.leaving, piece.arriving, piece.end.y)
+
+  // The same argument as above, one level up.
   blend_three_grows(share, later, a, b, c)
   blend_three_grows(share, later, b, c, d)
   blend_grows(

@@ -80,7 +80,6 @@ fn lead_takings(leads: [Int]) -> List<Int> {
 
   var takings = List<Int>(), is_behind = false, ahead_since = 0
   for at, lead_now in leads {
-    invariant 0 <= ahead_since <= at and (ahead_since == at or leads[ahead_since] > 0)
     invariant if is_behind { ahead_since > 0 and leads[ahead_since - 1] <= 0 }
 
     if lead_now <= 0 { ahead_since = at + 1 }

@@ -21,13 +21,20 @@ pub table Flaw | message: Str {
 // A line that can't be read is still an entry, so that the report can list it.
 pub fn parse(text: Str, units: Units) -> List<Entry> {
   var entries = List<Entry>()
-  for index, untrimmed in text.trim_prefix("\u{feff}").lines() {
+  for index, untrimmed in lines_of(text) {
     line = unicode.trim(untrimmed)
     if line.is_empty() or line.starts_with("#") or is_heading(line) { continue }
     entries.push(Entry { line: index + 1, text: line, content: parse_line(line, units) })
   }
 
   entries
+}
+
+// Some spreadsheets end a line with CR alone, and some note apps with U+2028. If those weren't line
+// endings, a comment would hide all the marks after it.
+fn lines_of(text: Str) -> List<Text> {
+  plain = text.replace("\r\n", "\n").replace("\r", "\n").replace("\u{2028}", "\n")
+  plain.trim_prefix("\u{feff}").lines().map(line => copy line)
 }
 
 // Cells that are pasted from a spreadsheet have tabs between them.

@@ -23,6 +23,14 @@ test "only blank lines, comments and headings are passed over" {
   expect parse(text, :cm).map(entry => entry.line) == [4, 5]
 }
 
+test "a comment ends with its line, whichever way lines end" {
+  ending = each("\n", "\r\n", "\r", "\u{2028}")
+  text = "# the left side{ending}Ann, 2019-03-05, 104{ending}{ending}smudge{ending}"
+  expect parse(text, :cm).map(entry => "{entry.line} {entry.text}")
+    == ["2 Ann, 2019-03-05, 104", "4 smudge"]
+}
+
 test "any text can be read" (text: Text, units: Units) {
-  expect parse(text, units).size <= text.lines().size
+  lone_endings = text.count("\r") - text.count("\r\n") + text.count("\u{2028}")
+  expect parse(text, units).size <= text.lines().size + lone_endings
 }

@@ -20,9 +20,20 @@ pub table Flaw | message: Str {
 
 // A line that can't be read is still an entry, so that the report can list it.
 pub fn parse(text: Str, units: Units) -> List<Entry> {
+  // Each line is passed over or has an entry, with that line's number, words and meaning.
+  claim every index, line in lines_of(text) {
+    is_passed_over(line) or any entry in result { is_entry_for(entry, index + 1, line, units) }
+  }
+
+  // No entry is made up or repeated.
+  claim every entry in result {
+    1 <= entry.line <= lines_of(text).size and not is_passed_over(lines_of(text)[entry.line - 1])
+  }
+
+  claim every at in 1..result.size { result[at - 1].line < result[at].line }
+
   var entries = List<Entry>()
-  for index, untrimmed in lines_of(text) {
-    line = unicode.trim(untrimmed)
+  for index, line in lines_of(text) {
     if line.is_empty() or line.starts_with("#") or is_heading(line) { continue }
     entries.push(Entry { line: index + 1, text: line, content: parse_line(line, units) })
   }
@@ -30,11 +41,19 @@ pub fn parse(text: Str, units: Units) -> List<Entry> {
   entries
 }
 
+spec fn is_passed_over(line: Text) -> Bool {
+  line.is_empty() or line.starts_with("#") or is_heading(line)
+}
+
+spec fn is_entry_for(entry: Entry, number: Int, line: Text, units: Units) -> Bool {
+  entry.line == number and entry.text == line and entry.content == parse_line(line, units)
+}
+
 // Some spreadsheets end a line with CR alone, and some note apps with U+2028. If those weren't line
 // endings, a comment would hide all the marks after it.
 fn lines_of(text: Str) -> List<Text> {
   plain = text.replace("\r\n", "\n").replace("\r", "\n").replace("\u{2028}", "\n")
-  plain.trim_prefix("\u{feff}").lines().map(line => copy line)
+  plain.trim_prefix("\u{feff}").lines().map(line => copy unicode.trim(line))
 }
 
 // Cells that are pasted from a spreadsheet have tabs between them.

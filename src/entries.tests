@@ -23,6 +23,12 @@ test "only blank lines, comments and headings are passed over" {
   expect parse(text, :cm).map(entry => entry.line) == [4, 5]
 }
 
+test "a line that only looks like a comment or a heading is an entry" {
+  line =
+    each("Ann #2, 2019-03-05, 104", "Name, 2019-03-05, 104", "name, date", "name, date, height, 9")
+  expect parse(line, :cm).map(entry => entry.text) == [line]
+}
+
 test "a comment ends with its line, whichever way lines end" {
   ending = each("\n", "\r\n", "\r", "\u{2028}")
   text = "# the left side{ending}Ann, 2019-03-05, 104{ending}{ending}smudge{ending}"

@@ -37,6 +37,19 @@ fn read_list(options: Options) -> Text {
 fn latest_today() -> time.Date { time.date(Clock.now() + 14h) }
 
 fn write_results(household: family.Family, options: Options) {
+  // The whole report is printed, where it can't end up in a movie that's printed too.
+  claim if succeeds and options.out is not none {
+    any io.write_stdout(printed) returned _ {
+      printed == report.write(household, options.units).bytes
+    }
+  }
+
+  claim if succeeds and options.out is none {
+    any io.print_error(printed) returned _ {
+      printed == report.write(household, options.units).trim_end()
+    }
+  }
+
   if household.children.size > 0 {
     svg = movie.draw(household.children, options.alignment, options.units)
     io.save_or_print(options.out?.path(), add => add(svg))
@@ -47,6 +60,19 @@ fn write_results(household: family.Family, options: Options) {
 }
 
 fn main() -> u8 {
+  // The results are those for the list that was read, and a run only ends well once they're
+  // written.
+  claim before write_results(household, chosen) {
+    any read_list(given) returned list {
+      any latest_today() returned today {
+        identical(chosen, given)
+          and identical(household, family.review(entries.parse(list, given.units), today))
+      }
+    }
+  }
+
+  claim result > 1 or read_list never called or write_results returned _
+
   options = cli.read<Options>("doorframe") catch e { return cli.report(e) }
   list = read_list(options) catch e {
     return match e {

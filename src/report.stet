@@ -7,6 +7,15 @@ import ./screening { Disagreement }
 import ./typical
 
 pub fn write(household: Family, units: Units) -> Text {
+  // Every line that's set aside is in the report.
+  claim every listed in household.set_aside { result.contains(notice(listed, household, units)) }
+
+  var report = overview(household)
+  for listed in household.set_aside { report.add(notice(listed, household, units)) }
+  report
+}
+
+fn overview(household: Family) -> Text {
   var lines = household.children.map(child => summary(child))
   if lines.size > 0 { lines.push("") }
 
@@ -16,12 +25,20 @@ pub fn write(household: Family, units: Units) -> Text {
     else => "Set aside {count.with_noun("line", "lines")}, to check before you paint:"
   })
 
-  for listed in household.set_aside {
-    lines.push("  line {listed.entry.line}: {listed.entry.text.replace("\t", ", ")}")
-    lines.push("    {explain(listed.reason, units)}{suggestion(listed, household, units)}")
-  }
-
   lines.map(line => printf.replace_control_chars(line) + "\n").join("")
+}
+
+fn notice(listed: SetAside, household: Family, units: Units) -> Text {
+  // It has the line's number and its reason.
+  claim result.starts_with("  line {listed.entry.line}: ")
+  claim result.ends_with(
+    "\n    {printf.replace_control_chars(explain(listed.reason, units))}"
+      + "{suggestion(listed, household, units)}\n"
+  )
+
+  words = printf.replace_control_chars(listed.entry.text.replace("\t", ", "))
+  reason = printf.replace_control_chars(explain(listed.reason, units))
+  "  line {listed.entry.line}: {words}\n    {reason}{suggestion(listed, household, units)}\n"
 }
 
 fn summary(child: Child) -> Text {
@@ -32,6 +49,8 @@ fn summary(child: Child) -> Text {
 }
 
 fn explain(reason: Reason, units: Units) -> Text {
+  claim not result.is_empty()
+
   match reason {
     :unreadable(flaw) => flaw.message
     :no_birth_date =>

@@ -24,6 +24,22 @@ test "each kind of disagreement names the other line" {
     == "too little growth, as line 4 says 122.0 cm 1,461 days earlier"
 }
 
+test "each other reason has its own words" {
+  expect explanation("Ann, 2023-06-01").starts_with("expected a name, a date and a height")
+  expect explanation(", 2023-06-01, 128") == "there's no name"
+  expect explanation("Ann, 1/6/2023, 128").starts_with("can't read the date")
+  expect explanation("Ann, 2023-06-01, tall").starts_with("can't read the height")
+  expect explanation("Anne, 2023-06-01, 128").starts_with("this name has no birth date")
+  expect explanation("Ben, 2023-06-01, born") == "this name has no marks that can be used"
+  expect explanation("Ann, 2014-06-01, 50") == "dated before their birth on 2015-06-01"
+  expect explanation("Ann, 2033-06-01, 165") == "dated in the future"
+  expect explanation("Ann, 2023-06-01, 50")
+    == "too far from the usual 127.0 cm at that age: check the units and the year"
+  expect write(family_of("{ann}\nAnn, 2016-06-01, born"), :cm).count("more than one birth") == 5
+  expect write(family_of("Al, 1800-01-01, born\nAl, 2000-01-01, 170"), :cm)
+    .contains("  line 2: Al, 2000-01-01, 170\n    dated more than a lifetime after their birth\n")
+}
+
 expect write(family_of("{ann}\nAnn, 2022-07-01, 132"), :inches).contains("says 48.0 in")
 expect not write(family_of("\u{1b}[2J"), :cm).has('\u{1b}')
 

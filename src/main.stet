@@ -22,6 +22,20 @@ Options is cli.Cli {
   file as "FILE", out as "-o --out SVG", alignment as "--by", units as "--units"
 }
 
+// The list may be the only copy. So the movie is the only file that's ever written, and only once
+// the system has said that its path doesn't lead to the list.
+claim never uses files except [files.read, io.save_or_print]
+
+claim before io.save_or_print(out, _) {
+  if out is some(path) {
+    any cli.read<Options>(_, _, _, _, _) returned options {
+      any io.is_same_file(list, other) returned is_same {
+        list == options.file.path() and other == path and not is_same
+      }
+    }
+  }
+}
+
 type Refusal = not_text | would_overwrite_list
 
 fn read_list(options: Options) -> Text {

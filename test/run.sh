@@ -22,6 +22,19 @@ printf 'Ann, 2015-06-01, born\nAnn, 2020-06-01, 110\nAnn, 2999-06-01, 116\n' > m
 expect_exit 0 "$PROGRAM" marks -o movie.svg
 expect_text out 'dated in the future'
 
+# The list is safe under any of its names.
+cp marks original
+ln marks hard
+ln -s marks soft
+ln -s . here
+for name in hard soft here/marks "$PWD/marks"; do
+  expect_exit 2 "$PROGRAM" marks -o "$name"
+  expect_text err 'would overwrite the list'
+  expect_exit 2 "$PROGRAM" "$name" -o marks
+  expect_text err 'would overwrite the list'
+  cmp marks original
+done
+
 expect_exit 2 "$PROGRAM" missing
 expect_text err 'no such file or folder'
 

@@ -3,10 +3,46 @@ import ./growth { Measurement }
 import ./heights { Height, centimeter }
 import ./typical { Age, years }
 
+part proofs/screening
+
 // Wide enough for a premature baby or a very tall teenager. Inches that were taken for centimeters
 // come to 39% of the real height, and the reverse to 254%.
 pub fn is_possible(age: Age, height: Height) -> Bool {
+  claim result == is_near_typical(age, height)
+
   55 * typical.height(age) <= 100 * height <= 145 * typical.height(age)
+}
+
+// The spec functions in this file are the limits in NOTES.md, in micrometers and days. They share
+// no constants with the code, so that a slip in one is caught by the other.
+pub spec fn is_near_typical(age: Age, height: Height) -> Bool {
+  not (20 * height < 11 * typical.height(age) or 20 * height > 29 * typical.height(age))
+}
+
+// Whether a child could have grown from one mark to the other.
+pub spec fn agree(earlier: Measurement, later: Measurement) -> Bool {
+  earlier.age < later.age
+    and earlier.height <= later.height
+    and not is_too_fast(earlier, later)
+    and not is_too_slow(earlier, later)
+}
+
+spec fn is_too_fast(earlier: Measurement, later: Measurement) -> Bool {
+  usual = typical.height(later.age) - typical.height(earlier.age)
+  days_from_8_to_19 = max(min(later.age, 6_939) - max(earlier.age, 2_922), 0)
+  spurt = min(60_000 * days_from_8_to_19 / 365, 120_000)
+  later.height - earlier.height > usual * 3 / 2 + spurt + 20_000
+}
+
+spec fn is_too_slow(earlier: Measurement, later: Measurement) -> Bool {
+  usual_until_11 = min(typical.height(later.age), 1_440_000) - typical.height(earlier.age)
+  later.height - earlier.height < usual_until_11 / 2 - 20_000
+}
+
+// Some of `marks`, each of which agrees with the next.
+pub spec fn is_run_of(run: [Measurement], marks: [Measurement]) -> Bool {
+  (every mark in run { marks.has(mark) })
+    and every at in 1..run.size { agree(run[at - 1], run[at]) }
 }
 
 // Why two marks can't both be right.
@@ -24,6 +60,7 @@ const spurt_per_year = 6 * centimeter
 // A mark, with how tall a typical child is at its age. Looking that up for every pair would be
 // slow.
 type Candidate { mark: Measurement, usual: Height }
+  claim @usual == typical.height(@mark.age)
 
 fn Candidate.new(mark: Measurement) -> Candidate {
   Candidate { mark, usual: typical.height(mark.age) }
@@ -32,8 +69,9 @@ fn Candidate.new(mark: Measurement) -> Candidate {
 const usual_at_earliest_stop = typical.height(earliest_stop)
 
 fn conflict(earlier: Candidate, later: Candidate) -> Conflict? {
-  claim if result is none {
-    earlier.mark.age < later.mark.age and earlier.mark.height <= later.mark.height
+  claim (result is none) == agree(earlier.mark, later.mark)
+  claim if result is some(why) and earlier.mark.age <= later.mark.age {
+    describes(why, earlier.mark, later.mark)
   }
 
   gain = later.mark.height - earlier.mark.height
@@ -45,6 +83,16 @@ fn conflict(earlier: Candidate, later: Candidate) -> Conflict? {
   if gain > most_gain(earlier, later) { return :too_fast }
   if gain < least_gain(earlier, later) { return :too_slow }
   none
+}
+
+spec fn describes(why: Conflict, earlier: Measurement, later: Measurement) -> Bool {
+  match why {
+    :repeated => earlier.age == later.age and earlier.height == later.height
+    :same_day => earlier.age == later.age and earlier.height != later.height
+    :shrinks => earlier.age < later.age and later.height < earlier.height
+    :too_fast => earlier.age < later.age and is_too_fast(earlier, later)
+    :too_slow => earlier.age < later.age and is_too_slow(earlier, later)
+  }
 }
 
 fn most_gain(earlier: Candidate, later: Candidate) -> Int {
@@ -81,14 +129,34 @@ fn Run.beats(self, other: Run) -> Bool {
 pub fn believable(marks: [Measurement]) -> List<Measurement> {
   claim growth.is_in_order(result)
   claim result.is_empty() == marks.is_empty()
+  claim is_run_of(result, marks)
+  claim every other: List<Measurement> {
+    if is_run_of(other, marks) { other.size <= result.size }
+  }
 
+  if marks.is_empty() { return [] }
   candidates = marks.sorted_by(mark => mark.age).map(mark => Candidate(mark))
   runs = best_runs(candidates)
-  var at = runs.find_min_by(run => (-run.size, run.surprise)) else return []
+  var at = best_of(runs)
+  spec longest = runs[at].size
+  prove every mark in marks {
+    any candidate in candidates { candidate.mark == mark }
+  }
+
+  prove every other: List<Measurement> {
+    if is_run_of(other, marks) { other.size <= longest }
+  } by {
+    no_run_is_longer(other, marks, candidates, runs, longest)
+  }
+
   var kept: List<Measurement> = [candidates[at].mark]
   while runs[at].previous is some(previous) {
+    invariant 0 <= at < runs.size
     invariant kept.size > 0 and kept[kept.size - 1] == candidates[at].mark
     invariant growth.is_in_order(kept.reversed())
+    invariant every mark in kept { marks.has(mark) }
+    invariant every i in 1..kept.size { agree(kept[i], kept[i - 1]) }
+    invariant kept.size + runs[at].size == longest + 1
 
     at = previous
     kept.push(candidates[at].mark)
@@ -97,14 +165,36 @@ pub fn believable(marks: [Measurement]) -> List<Measurement> {
   kept.reversed()
 }
 
+fn best_of(runs: [Run]) -> Size {
+  require runs.size > 0
+  claim result < runs.size and every run in runs { run.size <= runs[result].size }
+
+  var best = 0
+  for at, run in runs {
+    if run.beats(runs[best]) { best = at }
+  }
+
+  best
+}
+
 fn best_runs(candidates: [Candidate]) -> List<Run> {
   claim result.size == candidates.size
-  claim every at, run in result { is_linked(candidates, at, run) }
+  claim every at, run in result { is_linked(candidates, result, at, run) }
+  claim is_longest_at_each(candidates, result)
 
   var runs = List<Run>()
   for at, candidate in candidates {
+    invariant runs.size == at
+    invariant every i, run in runs { is_linked(candidates, runs, i, run) }
+    invariant is_longest_at_each(candidates, runs)
+
     var best = Run { size: 1, surprise: first_surprise(candidate), previous: none }
     for previous in reverse 0..at {
+      invariant is_linked(candidates, runs, at, best)
+      invariant every i in previous..at {
+        if agree(candidates[i].mark, candidate.mark) { runs[i].size < best.size }
+      }
+
       if runs[previous].size + 1 < best.size { continue }
       if conflict(candidates[previous], candidate) is not none { continue }
       surprise = runs[previous].surprise + step_surprise(candidates[previous], candidate)
@@ -118,21 +208,19 @@ fn best_runs(candidates: [Candidate]) -> List<Run> {
   runs
 }
 
-spec fn is_linked(candidates: [Candidate], at: Int, run: Run) -> Bool {
-  if run.previous is some(previous) {
-    previous < at < candidates.size
-      and candidates[previous].mark.age < candidates[at].mark.age
-      and candidates[previous].mark.height <= candidates[at].mark.height
-  } else {
-    true
-  }
-}
-
 // A mark that was left out, and the kept mark that it disagrees with.
 pub data Disagreement { mark: Measurement, conflict: Conflict, kept: Measurement }
 
+pub spec fn is_true_of(found: Disagreement, kept: [Measurement]) -> Bool {
+  kept.has(found.kept)
+    and (describes(found.conflict, found.kept, found.mark)
+      or describes(found.conflict, found.mark, found.kept))
+}
+
 // Explains why `believable` left `mark` out of `kept`.
 pub fn disagreement(mark: Measurement, kept: [Measurement]) -> Disagreement {
+  claim result.mark == mark and is_true_of(result, kept)
+
   next = kept.partition_point(other => other.age <= mark.age)
   if kept.get(next - 1) is some(before)
       and conflict(Candidate(before), Candidate(mark)) is some(why) {

@@ -22,8 +22,9 @@
 - A mark is set aside if it's dated before birth, after today or past the age of 125, or if it's
   under 55% or over 145% of a typical height for that age.
 - Of the rest, as many as possible are kept such that each step is believable: no shrinking, at most
-  1.5 times typical growth plus 2 cm (and up to 12 cm more for a spurt between 8 and 19), and until
-  11, at least half of typical growth less 2 cm. Ties go to the marks that are closest to typical.
+  1.5 times typical growth plus 2 cm (and for a spurt between 8 and 19, 6 cm more a year, up to 12),
+  and until 11, at least half of typical growth less 2 cm. Ties go to the marks that are closest to
+  typical.
 - Only one mark is used for a child on one day. A repeat is listed too.
 - A name with two different birth dates isn't drawn, and all of its lines are set aside.
 - Names match whatever their case. Dates such as 5/3/2019 are refused, since they're ambiguous.

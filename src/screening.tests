@@ -48,21 +48,82 @@ test "real children who are far from typical keep every mark" {
 expect not is_possible(years(5), each(43, 279, 1100) * centimeter)
 expect believable([]).is_empty()
 
+test "55% and 145% of a typical height are possible, and no more" {
+  // Each is (years, the least and the most in micrometers).
+  (age, least, most) =
+    each((0, 272_250, 717_750), (5, 600_600, 1_583_400), (40, 935_000, 2_465_000))
+  expect is_possible(years(age), least) and not is_possible(years(age), least - 1)
+  expect is_possible(years(age), most) and not is_possible(years(age), most + 1)
+}
+
+// Why a gain in micrometers between two birthdays isn't believed, if it isn't.
+fn doubt_about(from: Int, to: Int, gain: Int) -> Conflict? {
+  earlier = Measurement { line: 1, age: years(from), height: typical.height(years(from)) }
+  later = Measurement { line: 2, age: years(to), height: earlier.height + gain }
+  kept = believable([earlier, later])
+  if kept.size == 2 { none } else { disagreement(later, [earlier]).conflict }
+}
+
+// The limits in these two tests were worked out by hand from NOTES.md and the chart.
+test "the most that a child can grow" {
+  (from, to, most) = each(
+    (0, 1, 401_000),    // 1.5 × 25.4 cm + 2 cm
+    (7, 8, 105_500),    // 1.5 × 5.7 cm + 2 cm, just before a spurt can start
+    (7, 9, 249_500),    // 1.5 × 11.3 cm + 2 cm + 6 cm for one year of spurt
+    (12, 14, 309_500),  // 1.5 × 11.3 cm + 2 cm + 12 cm for two
+    (12, 16, 402_500),  // 1.5 × 17.5 cm + 2 cm + 12 cm, and no more for four
+    (18, 20, 86_000),   // 1.5 × 0.4 cm + 2 cm + 6 cm, as the spurt ends at 19
+    (20, 60, 20_000),   // just the 2 cm
+  )
+  expect doubt_about(from, to, most) is none and doubt_about(from, to, most + 1) == :too_fast
+}
+
+test "the least that a child can grow" {
+  (from, to, least) = each(
+    (0, 1, 107_000),  // half of 25.4 cm, less 2 cm
+    (4, 5, 13_500),   // half of 6.7 cm, less 2 cm
+    (10, 11, 9_000),  // half of 5.8 cm, less 2 cm
+    (10, 16, 9_000),  // the same, since growth may stop at 11
+  )
+  expect doubt_about(from, to, least) is none and doubt_about(from, to, least - 1) == :too_slow
+}
+
+test "from 11 on, a child may stay the same height, but may not shrink" {
+  from = each(11, 14, 30)
+  expect doubt_about(from, 40, 0) is none and doubt_about(from, 40, -1) == :shrinks
+}
+
+// The rule in NOTES.md, in centimeters, without any of screening.stet.
+fn could_grow(earlier: Measurement, later: Measurement) -> Bool {
+  gain = F64(later.height - earlier.height) / 1e4
+  usual_before = F64(typical.height(earlier.age)) / 1e4
+  usual_after = F64(typical.height(later.age)) / 1e4
+  spurt_years = F64(min(later.age, years(19)) - max(earlier.age, years(8))) / 365.0
+  most = 1.5 * (usual_after - usual_before) + 2.0 + (6.0 * spurt_years).clamp(0.0, 12.0)
+  least = max(0.5 * (min(usual_after, 144.0) - usual_before) - 2.0, 0.0)
+  earlier.age < later.age and least - 1e-9 <= gain <= most + 1e-9
+}
+
+fn is_believable(marks: [Measurement]) -> Bool {
+  for at in 1..marks.size {
+    if not could_grow(marks[at - 1], marks[at]) { return false }
+  }
+
+  true
+}
+
 type Few = List<(u8, u8)> where it.size <= 8
 
 test "no larger set of marks agrees, and each one left out can be explained" (few: Few) {
-  rows = few.map(row => (48 + Int(row.0) % 8 * 6, 100 + Int(row.1) % 25))
+  first_month = 12 * each(0, 4, 7, 10, 17)
+  rows = few.map(row => (first_month + Int(row.0) % 8 * 6, 100 + Int(row.1) % 25))
   marks = measurements(rows).sorted_by(mark => mark.age)
   var most = 0
   for subset in 0..1 << marks.size {
-    chosen = marks.filter(mark => (subset >> (mark.line - 1)) % 2 == 1).map(mark => Candidate(mark))
-    var agrees = true
-    for at in 1..chosen.size {
-      if conflict(chosen[at - 1], chosen[at]) is not none { agrees = false }
-    }
-
-    if agrees { most = max(most, chosen.size) }
+    chosen = marks.filter(mark => (subset >> (mark.line - 1)) % 2 == 1)
+    if is_believable(chosen) { most = max(most, chosen.size) }
   }
 
+  expect is_believable(believable(marks))
   expect doubts(rows).size == marks.size - most
 }

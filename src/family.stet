@@ -32,6 +32,10 @@ pub fn review(list: [Entry], today: time.Date) -> Family {
     is_used(entry, result.children) != result.set_aside.any(listed => listed.entry == entry)
   }
 
+  // Each child's birth date and marks are the list's, and as many marks are used as can be.
+  claim every child in result.children { is_from(list, child, today) }
+  claim keeps_the_most(list, result.children, today)
+
   births = Births(list)
   children = fit_children(list, births, today)
   var set_aside = List<SetAside>()
@@ -42,6 +46,71 @@ pub fn review(list: [Entry], today: time.Date) -> Family {
   }
 
   Family { children, set_aside }
+}
+
+// In these terms, `key` is the `unicode.name_key` of a name, and `born` is a day number.
+spec fn says_born(list: [Entry], key: Text, born: Int) -> Bool {
+  any entry in list {
+    entry.content is :birth(birth)
+      and unicode.name_key(birth.name) == key
+      and birth.date.day_number() == born
+  }
+}
+
+spec fn was_born(list: [Entry], key: Text, born: Int) -> Bool {
+  says_born(list, key, born) and every other: Int {
+    if says_born(list, key, other) { other == born }
+  }
+}
+
+spec fn says_mark(entry: Entry, key: Text, born: Int, mark: Measurement) -> Bool {
+  entry.content is :mark(written)
+    and unicode.name_key(written.name) == key
+    and mark.line == entry.line
+    and mark.age == written.date.day_number() - born
+    and mark.height == written.height
+}
+
+// 45,656 days is 125 years.
+spec fn could_be_right(mark: Measurement, born: Int, today: time.Date) -> Bool {
+  mark.age <= 45_656
+    and born + mark.age <= today.day_number()
+    and screening.is_near_typical(mark.age, mark.height)
+}
+
+spec fn offers(list: [Entry], key: Text, born: Int, mark: Measurement, today: time.Date) -> Bool {
+  could_be_right(mark, born, today) and any entry in list { says_mark(entry, key, born, mark) }
+}
+
+// Some of the list's marks for one child, each of which could be right and agrees with the next.
+spec fn offers_run(
+  list: [Entry],
+  key: Text,
+  born: Int,
+  run: [Measurement],
+  today: time.Date,
+) -> Bool {
+  was_born(list, key, born)
+    and (every mark in run { offers(list, key, born, mark, today) })
+    and every at in 1..run.size { screening.agree(run[at - 1], run[at]) }
+}
+
+spec fn is_from(list: [Entry], child: Child, today: time.Date) -> Bool {
+  offers_run(list, unicode.name_key(child.name), child.born, child.marks, today)
+}
+
+spec fn keeps_the_most(list: [Entry], children: [Child], today: time.Date) -> Bool {
+  every key: Text {
+    every born: Int {
+      every run: List<Measurement> {
+        if run.size > 0 and offers_run(list, key, born, run, today) {
+          any child in children {
+            unicode.name_key(child.name) == key and child.marks.size >= run.size
+          }
+        }
+      }
+    }
+  }
 }
 
 // A mark that the report doesn't list is the height of the child with that name on that date.
@@ -90,15 +159,26 @@ fn why_unused(entry: Entry, births: Births, children: [Child], today: time.Date)
 
 // Twins stand in the order of their `born` lines.
 fn fit_children(list: [Entry], births: Births, today: time.Date) -> List<Child> {
-  var possible = Map<Text, List<Measurement>>()
-  for entry in list {
-    :mark(mark) = entry.content else continue
-    measurement = measure(entry.line, mark, births, today) catch _ { continue }  // See why_unused.
-    possible.get_or_insert(unicode.name_key(mark.name), []).push(measurement)
-  }
+  proved require births.list == list
+  claim every child in result { is_from(list, child, today) }
+  claim keeps_the_most(list, result, today)
 
+  possible = possible_marks(list, births, today)
   var children = List<Child>()
   for key, given in births.by_name {
+    invariant every child in children { is_from(list, child, today) }
+    invariant every done: Text {
+      every born: Int {
+        every run: List<Measurement> {
+          if not _rest.has(done) and run.size > 0 and offers_run(list, done, born, run, today) {
+            any child in children {
+              unicode.name_key(child.name) == done and child.marks.size >= run.size
+            }
+          }
+        }
+      }
+    }
+
     marks = screening.believable(possible.get(key) else continue)
     if marks.size > 0 {
       children.push(Child(given[0].name, given[0].date.day_number(), marks))
@@ -108,33 +188,117 @@ fn fit_children(list: [Entry], births: Births, today: time.Date) -> List<Child> 
   children.sorted_by(child => child.born)
 }
 
+// The marks that could be right by themselves, by `unicode.name_key`.
+fn possible_marks(list: [Entry], births: Births, today: time.Date) -> Map<Text, List<Measurement>> {
+  proved require births.list == list
+  claim every key, _ in result {
+    any born: Int { was_born(list, key, born) }
+  }
+
+  claim every key: Text {
+    every born: Int {
+      every mark: Measurement {
+        if was_born(list, key, born) {
+          offers(list, key, born, mark, today)
+            == (result.get(key) is some(marks) and marks.has(mark))
+        }
+      }
+    }
+  }
+
+  var possible = Map<Text, List<Measurement>>()
+  for at, entry in list {
+    invariant every key, _ in possible {
+      any born: Int { was_born(list, key, born) }
+    }
+
+    invariant every key: Text {
+      every born: Int {
+        every mark: Measurement {
+          if was_born(list, key, born) {
+            offers(list[..at], key, born, mark, today)
+              == (possible.get(key) is some(marks) and marks.has(mark))
+          }
+        }
+      }
+    }
+
+    :mark(mark) = entry.content else continue
+    measurement = measure(entry.line, mark, births, today) catch _ { continue }  // See why_unused.
+    possible.get_or_insert(unicode.name_key(mark.name), []).push(measurement)
+  }
+
+  possible
+}
+
 // Fails if the mark can't be right, whatever the other marks say.
 fn measure(line: Int, mark: Mark, births: Births, today: time.Date) -> Measurement {
+  claim if succeeds {
+    result.line == line
+      and result.height == mark.height
+      and was_born(births.list, unicode.name_key(mark.name), mark.date.day_number() - result.age)
+      and could_be_right(result, mark.date.day_number() - result.age, today)
+  }
+
+  claim every other: Measurement {
+    if other.height == mark.height
+        and was_born(births.list, unicode.name_key(mark.name), mark.date.day_number() - other.age)
+        and could_be_right(other, mark.date.day_number() - other.age, today) {
+      succeeds
+    }
+  }
+
   born = births.of(mark.name)
   age = time.days_between(born, mark.date)
   if age < 0 { fail Reason.before_birth(born) }
-  if mark.date > today { fail Reason.in_the_future }
+  if time.days_between(today, mark.date) > 0 { fail Reason.in_the_future }
   if age > longest_life { fail Reason.too_old }
   if not screening.is_possible(age, mark.height) { fail Reason.impossible_height(age) }
   Measurement { line, age, height: mark.height }
 }
 
-// The `born` lines, by `unicode.name_key`.
-type Births { by_name: Map<Text, List<entries.Birth>> }
+// The `born` lines of `list`, by `unicode.name_key`.
+type Births { by_name: Map<Text, List<entries.Birth>>, list: ProofOnly<List<Entry>> }
+  claim is_index_of(@by_name, @list)
+
+spec fn is_index_of(by_name: Map<Text, List<entries.Birth>>, list: [Entry]) -> Bool {
+  (every key, given in by_name {
+    given.size > 0 and every birth in given {
+      unicode.name_key(birth.name) == key and says_born(list, key, birth.date.day_number())
+    }
+  })
+    and every entry in list {
+      if entry.content is :birth(birth) {
+        by_name.get(unicode.name_key(birth.name)) is some(given) and given.has(birth)
+      }
+    }
+}
 
 fn Births.new(list: [Entry]) -> Births {
+  claim result.list == list
+
   var by_name = Map<Text, List<entries.Birth>>()
-  for entry in list {
+  for at, entry in list {
+    invariant is_index_of(by_name, list[..at])
+
     if entry.content is :birth(birth) {
       by_name.get_or_insert(unicode.name_key(birth.name), []).push(birth)
     }
   }
 
-  Births { by_name }
+  Births { by_name, list: proof_only(list) }
 }
 
 fn Births.of(self, name: Str) -> time.Date {
+  claim if succeeds { was_born(@list, unicode.name_key(name), result.day_number()) }
+  claim every born: Int {
+    if was_born(@list, unicode.name_key(name), born) { succeeds }
+  }
+
   given = @by_name.get(unicode.name_key(name)) else fail Reason.no_birth_date
-  if given.any(birth => birth.date != given[0].date) { fail Reason.two_birth_dates }
+  if given.any(birth => birth.date.day_number() != given[0].date.day_number()) {
+    fail Reason.two_birth_dates
+  }
+
   given[0].date
 }

@@ -6,6 +6,8 @@ import ./growth { Child, Measurement }
 import ./screening { Disagreement }
 import ./typical { Age, years }
 
+part family_terms
+
 pub data Family {
   children: List<Child>,      // eldest first
   set_aside: List<SetAside>,  // in the order of the list
@@ -36,6 +38,12 @@ pub fn review(list: [Entry], today: time.Date) -> Family {
   claim every child in result.children { is_from(list, child, today) }
   claim keeps_the_most(list, result.children, today)
 
+  // The reason that's given for setting a line aside is true.
+  claim every listed in result.set_aside {
+    list.has(listed.entry)
+      and is_true_reason(listed.reason, listed.entry, list, result.children, today)
+  }
+
   births = Births(list)
   children = fit_children(list, births, today)
   var set_aside = List<SetAside>()
@@ -46,71 +54,6 @@ pub fn review(list: [Entry], today: time.Date) -> Family {
   }
 
   Family { children, set_aside }
-}
-
-// In these terms, `key` is the `unicode.name_key` of a name, and `born` is a day number.
-spec fn says_born(list: [Entry], key: Text, born: Int) -> Bool {
-  any entry in list {
-    entry.content is :birth(birth)
-      and unicode.name_key(birth.name) == key
-      and birth.date.day_number() == born
-  }
-}
-
-spec fn was_born(list: [Entry], key: Text, born: Int) -> Bool {
-  says_born(list, key, born) and every other: Int {
-    if says_born(list, key, other) { other == born }
-  }
-}
-
-spec fn says_mark(entry: Entry, key: Text, born: Int, mark: Measurement) -> Bool {
-  entry.content is :mark(written)
-    and unicode.name_key(written.name) == key
-    and mark.line == entry.line
-    and mark.age == written.date.day_number() - born
-    and mark.height == written.height
-}
-
-// 45,656 days is 125 years.
-spec fn could_be_right(mark: Measurement, born: Int, today: time.Date) -> Bool {
-  mark.age <= 45_656
-    and born + mark.age <= today.day_number()
-    and screening.is_near_typical(mark.age, mark.height)
-}
-
-spec fn offers(list: [Entry], key: Text, born: Int, mark: Measurement, today: time.Date) -> Bool {
-  could_be_right(mark, born, today) and any entry in list { says_mark(entry, key, born, mark) }
-}
-
-// Some of the list's marks for one child, each of which could be right and agrees with the next.
-spec fn offers_run(
-  list: [Entry],
-  key: Text,
-  born: Int,
-  run: [Measurement],
-  today: time.Date,
-) -> Bool {
-  was_born(list, key, born)
-    and (every mark in run { offers(list, key, born, mark, today) })
-    and every at in 1..run.size { screening.agree(run[at - 1], run[at]) }
-}
-
-spec fn is_from(list: [Entry], child: Child, today: time.Date) -> Bool {
-  offers_run(list, unicode.name_key(child.name), child.born, child.marks, today)
-}
-
-spec fn keeps_the_most(list: [Entry], children: [Child], today: time.Date) -> Bool {
-  every key: Text {
-    every born: Int {
-      every run: List<Measurement> {
-        if run.size > 0 and offers_run(list, key, born, run, today) {
-          any child in children {
-            unicode.name_key(child.name) == key and child.marks.size >= run.size
-          }
-        }
-      }
-    }
-  }
 }
 
 // A mark that the report doesn't list is the height of the child with that name on that date.
@@ -143,6 +86,10 @@ fn is_used(entry: Entry, children: [Child]) -> Bool {
 }
 
 fn why_unused(entry: Entry, births: Births, children: [Child], today: time.Date) -> Reason {
+  proved require if entry.content is :birth(birth) { is_absent(birth.name, children) }
+  proved require every child in children { is_from(births.list, child, today) }
+  claim is_true_reason(result, entry, births.list, children, today)
+
   match entry.content {
     :unreadable(flaw) => :unreadable(flaw)
     :birth(birth) => {
@@ -248,6 +195,8 @@ fn measure(line: Int, mark: Mark, births: Births, today: time.Date) -> Measureme
     }
   }
 
+  claim if fails Reason(reason) { is_true_of_mark(reason, mark, births.list, today) }
+
   born = births.of(mark.name)
   age = time.days_between(born, mark.date)
   if age < 0 { fail Reason.before_birth(born) }
@@ -294,6 +243,8 @@ fn Births.of(self, name: Str) -> time.Date {
   claim every born: Int {
     if was_born(@list, unicode.name_key(name), born) { succeeds }
   }
+
+  claim if fails Reason(reason) { is_true_of_name(reason, unicode.name_key(name), @list) }
 
   given = @by_name.get(unicode.name_key(name)) else fail Reason.no_birth_date
   if given.any(birth => birth.date.day_number() != given[0].date.day_number()) {

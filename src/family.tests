@@ -23,6 +23,12 @@ test "marks that can't be right by themselves" {
   expect reasons("{ann}Ann, 2021-06-01") == [(3, :unreadable(:wrong_shape))]
 }
 
+test "a mark may be made at the age of 125, and no later" {
+  expect reasons("Al, 1900-01-01, born\nAl, 2025-01-01, 170").is_empty()
+  expect reasons("Al, 1900-01-01, born\nAl, 2025-01-02, 170")
+    == [(1, :no_usable_marks), (2, :too_old)]
+}
+
 test "birth dates that can't be used" {
   expect reasons("{ann}Ann, 2015-06-01, born").is_empty()
   expect reasons("{ann}Ann, 2016-06-01, born")

@@ -45,6 +45,17 @@ test "with no usable marks, there's a report but no movie" with scenarios {
   })
 }
 
+test "a mark isn't in the future once its day has begun anywhere" with scenarios {
+  with_tool(() => {
+    // The scene starts just after 09:00 UTC on 2027-03-01, and the next day first begins at 10:00.
+    write_file("marks", "Ann, 2022-03-01, born\nAnn, 2027-03-02, 110")
+    scenarios.move_clock(55m)
+    expect run_command("marks -o a.svg").stdout.contains("dated in the future")
+    scenarios.move_clock(10m)
+    expect run_command("marks -o a.svg").stdout.contains("Nothing was set aside")
+  })
+}
+
 test "a movie that can't be saved" with scenarios {
   with_tool(() => { expect run_command("marks -o missing/a.svg").exit_code == 3 })
 }

@@ -42,3 +42,25 @@ test "a tie or a hair's breadth isn't an overtaking, but each real change of lea
   expect lead_takings([-5_000, 300, -300, 300, 5_000]) == [3]
   expect lead_takings([-1_000, 1_000, -999, 1_000, -1_000, 0, 1_000]) == [1, 6]
 }
+
+// The leads on either side of each edge in the rule.
+const telling_leads = [-1_000, -999, 0, 1, 999, 1_000]
+
+test "a lead is taken once each time, on the day that it turns positive for good" (
+  picks: List<u8>,
+) {
+  leads = picks.map(pick => telling_leads[pick % 6])
+  var expected = List<Int>()
+  for at in 1..leads.size {
+    was_behind = leads[..at].last_where(past => past.abs() >= 1_000) == -1_000
+    gets_ahead = leads[at..].first_where(next => next <= 0 or next >= 1_000) == 1_000
+    if was_behind and leads[at - 1] <= 0 and gets_ahead { expected.push(at) }
+  }
+
+  expect lead_takings(leads) == expected
+}
+
+test "by date, it opens two years before the first mark" {
+  timeline = Timeline(family_of("Ann, 2010-01-01, born\nAnn, 2015-01-01, 108").children, :date)
+  expect date_of(timeline.first_day) == "2013-01-01"
+}

@@ -16,6 +16,8 @@ import ./typical
 const height_step = 10
 
 type Movie { children: [Child], schedule: Schedule, reel: Reel, stage: Stage, units: Units }
+  claim every child in @children { @schedule.timeline.has_marks_of(child) }
+  claim @reel.length == @schedule.length
 
 // `children` are in the order that they stand in.
 pub fn draw(children: [Child], alignment: Alignment, units: Units) -> Text {
@@ -23,6 +25,24 @@ pub fn draw(children: [Child], alignment: Alignment, units: Units) -> Text {
 }
 
 fn Movie.new(children: [Child], alignment: Alignment, units: Units) -> Movie {
+  claim result.children == children and result.schedule.timeline.alignment == alignment
+
+  // Whenever one child goes from behind another to ahead, there's a pause between.
+  claim every passer in 0..children.size {
+    every passed in 0..children.size {
+      result.schedule.timeline.misses_none(
+        result.schedule.pauses.map(pause => pause.overtaking),
+        children,
+        passer,
+        passed,
+      )
+    }
+  }
+
+  claim every pause in result.schedule.pauses {
+    result.schedule.timeline.is_real(pause.overtaking, children)
+  }
+
   timeline = Timeline(children, alignment)
   schedule = Schedule(children, timeline)
   tallest = children
@@ -79,16 +99,43 @@ fn Movie.person(self, place: Size) -> Html {
   grown = @reel.transformed(:scale, @height_keys(child), body)
   standing: Html =
     "<g id='figure-{place}' transform='scale({@stage.pixels_per_meter / 1000.0})'>{grown}</g>"
-  present = @reel.during([@span(child, 0, @final_age(child))], "{standing}{@labels(place)}")
+  present = @reel.during([@lifetime(child)], "{standing}{@labels(place)}")
   "<g id='person-{place}' transform='translate({@stage.place_x(place)} {stage.floor})'>{present}</g>\n"
+}
+
+// When a child is on screen.
+fn Movie.lifetime(self, child: Child) -> Span {
+  // That's from the day of their birth on, and never before.
+  claim every day: Int {
+    every at: Duration {
+      if @schedule.shows(day, at) { result.has(at) == (@schedule.timeline.age(child, day) >= 0) }
+    }
+  }
+
+  @span(child, 0, @final_age(child))
 }
 
 // When a child's height is a guess: before their first mark, and after their last.
 fn Movie.guesses(self, child: Child) -> List<Span> {
+  claim every day: Int {
+    every at: Duration {
+      if @schedule.shows(day, at) {
+        (any span in result { span.has(at) })
+          == is_unmeasured(child, @schedule.timeline.age(child, day))
+      }
+    }
+  }
+
   [
     @span(child, 0, child.marks[0].age - 1),
     @span(child, child.last_mark().age + 1, @final_age(child)),
   ]
+}
+
+spec fn is_unmeasured(child: Child, age: Int) -> Bool {
+  age >= 0
+    and ((every mark in child.marks { age < mark.age })
+      or every mark in child.marks { age > mark.age })
 }
 
 // A child's name, height and age, on the floor in front of them.
@@ -199,12 +246,64 @@ fn Movie.share_done(self, day: Int) -> F64 {
 
 // A figure is 1,000 units tall, so scaling it by its height in meters puts it in millimeters.
 fn Movie.height_keys(self, child: Child) -> List<Key> {
-  var ages = child.marks.map(mark => Int(mark.age))
-  for age in 0..=typical.grown_up by height_step { ages.push(age) }
-  @key_ages(child, ages).map(((at, age)) => {
-    meters = heights.meters(height_at(child, age))
-    Key { at, x: meters, y: meters }
+  proved require @schedule.timeline.has_marks_of(child)
+
+  @pins(child).map(pin => {
+    meters = heights.meters(pin.height)
+    Key { at: pin.at, x: meters, y: meters }
   })
+}
+
+// A figure's height at one moment. It changes evenly from each pin to the next.
+data Pin { at: Duration, height: Height }
+
+fn Movie.pins(self, child: Child) -> List<Pin> {
+  proved require @schedule.timeline.has_marks_of(child)
+
+  // The figure never shrinks.
+  claim every j in 0..result.size {
+    every i in 0..j {
+      result[i].at < result[j].at and result[i].height <= result[j].height
+    }
+  }
+
+  // It stands at each mark's height on that mark's day, and at its fitted height all through
+  // each pause.
+  claim every mark in child.marks {
+    stands_at(result, @schedule.held(@schedule.timeline.day_of(child, mark)), mark.height)
+  }
+
+  claim every pause in @schedule.pauses {
+    day = pause.overtaking.day
+    if child.stature_at(@schedule.timeline.age(child, day)).height() is some(height) {
+      stands_at(result, @schedule.held(day), height)
+    }
+  }
+
+  var ages = child.marks.map(mark => Int(mark.age))
+  for age in 0..=typical.grown_up by height_step {
+    invariant every mark in child.marks { ages.has(mark.age) }
+
+    ages.push(age)
+  }
+
+  keys = @key_ages(child, ages)
+  pins = keys.map(((at, age)) => Pin { at, height: height_at(child, age) })
+  prove every j in 0..keys.size {
+    every i in 0..j { pins[i].height <= pins[j].height }
+  } by {
+    growth.never_shrinks(child, keys[i].1, keys[j].1)
+  }
+
+  prove every mark in child.marks { child.stature_at(mark.age) == :measured(mark.height) } by {
+    growth.matches_marks(child, mark)
+  }
+
+  pins
+}
+
+spec fn stands_at(pins: [Pin], hold: Span, height: Height) -> Bool {
+  pins.has(Pin { at: hold.start, height }) and pins.has(Pin { at: hold.end, height })
 }
 
 fn height_at(child: Child, age: typical.Age) -> Height {

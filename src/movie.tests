@@ -59,7 +59,7 @@ fn check_guesses(list: Str, alignment: Alignment) {
 
       at = movie.time_at(place, age)
       is_guess = age < first or age > last
-      expect screen.is_sketched(place, at) == is_guess
+      expect screen.finish(place, at) == if is_guess { :sketched } else { :solid }
       expect screen.words("height-{place}", at).map(text => text.contains("a guess")) == [is_guess]
     }
   }
@@ -68,6 +68,33 @@ fn check_guesses(list: Str, alignment: Alignment) {
 test "any guess is sketched and labeled as one" (lines: List<Line>, alignment: Alignment) {
   set_time_limit(120s)
   check_guesses(samples.list_of(lines), alignment)
+}
+
+test "a guess is pale and dashed in every color of clothes" {
+  var list = ""
+  for place in 0..7 {
+    list.add("{place}, 2020-01-01, born\n{place}, 2020-01-03, 50\n")
+  }
+
+  check_guesses(list, :date)
+}
+
+test "a viewer that can't animate shows the last frame" {
+  children = family_of(siblings).children
+  still = play(Movie(children, :date, :cm)).still()
+  expect still.words("clock", 0s) == ["2025", "January"]
+  expect still.words("person-0", 0s) == ["Ann", "156 cm", "age 15"]
+  expect still.words("person-1", 0s) == ["Ben", "160 cm? (a guess)", "age 13"]
+  expect still.finish(0, 0s) == :solid and still.finish(1, 0s) == :sketched
+  expect still.words("overtakings", 0s).is_empty()
+  expect children.all(child => child.marks.all(mark => still.shows_mark(mark.line, 0s)))
+}
+
+test "any movie's still frame is its last" (lines: List<Line>, alignment: Alignment) {
+  set_time_limit(120s)
+  children =
+    family_of("{samples.list_of(lines)}\nDi, 2024-01-01, born\nDi, 2024-06-01, 65").children
+  expect play(Movie(children, alignment, :cm)).still_frame_faults() == []
 }
 
 test "the captions on the day of a mark" {

@@ -3,7 +3,15 @@ import html
 
 // An element, with the position of its parent. `text` is what it directly holds.
 type Node { tag: html.Tag, parent: Size?, text: Text = "", animations: List<Track> = [] }
-type Track { attribute: Text, times: List<F64>, values: List<Text> }
+
+// A transform's values are written out as its attribute would be, as in `scale(1 2)`.
+type Track {
+  attribute: Text,
+  times: List<F64>,
+  values: List<Text>,
+  seconds: F64,
+  is_discrete: Bool,
+}
 
 pub type Player { nodes: List<Node> }
 
@@ -24,6 +32,9 @@ pub fn Player.new(svg: Str) -> Player {
     }
   }
 
+  // Everything stays in step.
+  lengths = nodes.flat_map(node => node.animations.map(track => track.seconds))
+  expect lengths.all(seconds => seconds == lengths[0])
   Player { nodes }
 }
 
@@ -33,17 +44,55 @@ fn number(text: Str) -> F64 { text.to_float() else panic("{text} isn't a number"
 fn Track.new(tag: html.Tag) -> Track {
   seconds = number(attribute(tag, "dur").trim_suffix("s"))
   times = attribute(tag, "keytimes").split(';').map(time => number(time) * seconds)
-  values = attribute(tag, "values").split(';').map(value => copy value)
+  values = attribute(tag, "values").split(';').map(value => {
+    if tag.get("type") is some(transform) { "{transform}({value})" } else { copy value }
+  })
+
+  is_discrete = tag.get("calcmode") == "discrete"
+  expect tag.get("repeatcount") == "indefinite"
 
   // A browser ignores an animation that breaks these rules.
   expect times.size == values.size and times[0] == 0.0 and times.is_sorted()
-  expect tag.get("calcmode") == "discrete" or times.last() == seconds
-  Track { attribute: attribute(tag, "attributename"), times, values }
+  expect is_discrete or times.last() == seconds
+  Track { attribute: attribute(tag, "attributename"), times, values, seconds, is_discrete }
 }
 
 // Key times are rounded, so a key counts from a microsecond before its time.
 fn Track.index_at(self, at: Duration) -> Int {
   @times.partition_point(time => time <= at.float_seconds() + 0.000001) - 1
+}
+
+const not_numeric = ascii_set_where(byte => not byte.is_digit() and byte != '.' and byte != '-')
+
+fn numbers_in(value: Str) -> List<F64> {
+  value.split_in(not_numeric).filter(part => not part.is_empty()).map(part => number(part))
+}
+
+// The numbers in a value that changes evenly from each key to the next.
+fn Track.numbers_at(self, at: Duration) -> List<F64> {
+  expect not @is_discrete
+  index = @index_at(at)
+  from = numbers_in(@values[index])
+  end = @times.get(index + 1) else return from
+  to = numbers_in(@values[index + 1])
+  share = (at.float_seconds() - @times[index]) / (end - @times[index])
+  List.filled_by(from.size, each => from[each] + (to[each] - from[each]) * share)
+}
+
+// An attribute that switches between values, or stays at one.
+fn Player.own_style(self, index: Size, name: Str, at: Duration) -> Text? {
+  node = @nodes[index]
+  if node.animations.first_where(track => track.attribute == name) is some(track) {
+    expect track.is_discrete
+    return track.values[track.index_at(at)]
+  }
+
+  copy try node.tag.get(name)
+}
+
+// The same, as an element has it or inherits it.
+fn Player.style(self, index: Size, name: Str, at: Duration) -> Text? {
+  @own_style(index, name, at) else @style(try @nodes[index].parent, name, at)
 }
 
 fn Player.find(self, id: Str) -> Size {
@@ -52,10 +101,7 @@ fn Player.find(self, id: Str) -> Size {
 
 fn Player.is_displayed(self, index: Size, at: Duration) -> Bool {
   node = @nodes[index]
-  for track in node.animations {
-    if track.attribute == "display" and track.values[track.index_at(at)] == "none" { return false }
-  }
-
+  if @own_style(index, "display", at) == "none" { return false }
   if node.parent is some(parent) { @is_displayed(parent, at) } else { true }
 }
 
@@ -71,41 +117,83 @@ fn Player.is_inside(self, index: Size, ancestor: Size) -> Bool {
   index == ancestor or (@nodes[index].parent is some(parent) and @is_inside(parent, ancestor))
 }
 
-// The text that's on screen inside an element.
-pub fn Player.words(self, id: Str, at: Duration) -> List<Text> {
+// The elements of one kind inside the one with that id.
+fn Player.all_inside(self, id: Str, kind: Str) -> List<Size> {
   group = @find(id)
-  var found = List<Text>()
+  var found = List<Size>()
   for index in group..@nodes.size {
     if not @is_inside(index, group) { break }
-    if @nodes[index].tag.name == "text" and @is_displayed(index, at) {
-      found.push(@nodes[index].text)
-    }
+    if @nodes[index].tag.name == kind { found.push(index) }
   }
 
   found
 }
 
-pub fn Player.is_sketched(self, place: Size, at: Duration) -> Bool {
-  outline = @nodes[@find("figure-{place}") + 2].animations[0]
-  expect outline.attribute == "stroke-opacity"
-  outline.values[outline.index_at(at)] == "1"
+// The text that's on screen inside an element.
+pub fn Player.words(self, id: Str, at: Duration) -> List<Text> {
+  @all_inside(id, "text").filter(index => @is_displayed(index, at)).map(index => @nodes[index].text)
+}
+
+// A sketch is pale, with a dashed outline that's dark enough to see. Anything between is unclear.
+pub type Finish = solid | sketched | unclear
+
+pub fn Player.finish(self, place: Size, at: Duration) -> Finish {
+  // The mouth is the one shape that looks the same in both.
+  parts = @all_inside("figure-{place}", "path").filter(part => @style(part, "stroke", at) != "none")
+  expect parts.size == 7
+  finishes = parts.map(part => @finish_of(part, at))
+  if finishes.all(finish => finish == finishes[0]) { finishes[0] } else { :unclear }
+}
+
+fn Player.finish_of(self, part: Size, at: Duration) -> Finish {
+  is_filled_pale = is_pale(@style(part, "fill", at) else return :unclear)
+  opacity = number(@style(part, "stroke-opacity", at) else "1")
+  if opacity == 0.0 and not is_filled_pale { return :solid }
+
+  dashes = numbers_in(@style(part, "stroke-dasharray", at) else "")
+  is_dashed = opacity == 1.0
+    and not is_pale(@style(part, "stroke", at) else return :unclear)
+    and number(@style(part, "stroke-width", at) else "1") >= 2.0
+    and dashes.size == 2
+    and dashes.all(length => length >= 5.0)
+  if is_dashed and is_filled_pale { :sketched } else { :unclear }
+}
+
+// Whether each channel of #rrggbb is at least three quarters of the way to white.
+fn is_pale(color: Str) -> Bool {
+  expect color.size == 7
+  color.bytes[1..].chunks(2).all(digits => digits.parse_digits(16) is some(level) and level >= 0xc0)
 }
 
 // The heights in meters that a figure moves through, one for each key.
 pub fn Player.key_heights(self, place: Size) -> List<F64> {
-  @growth(place).values.map(value => number(value.cut(' ').0))
+  @growth(place).values.map(value => even_scale(numbers_in(value)))
 }
 
 fn Player.growth(self, place: Size) -> read Track {
   @nodes[@find("figure-{place}") + 1].animations[0]
 }
 
+fn even_scale(scales: [F64]) -> F64 {
+  expect scales.size == 2 and scales[0] == scales[1]
+  scales[1]
+}
+
 // In meters.
 pub fn Player.height(self, place: Size, at: Duration) -> F64 {
-  track = @growth(place)
-  keys = @key_heights(place)
-  index = track.index_at(at)
-  end = track.times.get(index + 1) else return keys[index]
-  share = (at.float_seconds() - track.times[index]) / (end - track.times[index])
-  keys[index] + (keys[index + 1] - keys[index]) * share
+  even_scale(@growth(place).numbers_at(at))
+}
+
+// The attributes that a viewer without animation shows differently from the movie's end.
+pub fn Player.still_frame_faults(self) -> List<Text> {
+  @nodes.flat_map(
+    node => node.animations
+      .filter(track => node.tag.get(track.attribute) != track.values[track.values.size - 1])
+      .map(track => track.attribute)
+  )
+}
+
+// The movie as a viewer without animation shows it.
+pub fn Player.still(self) -> Player {
+  Player { nodes: @nodes.map(node => Node { ..node, animations: [] }) }
 }

@@ -1,5 +1,5 @@
 import ./player { Player }
-import ./samples { Line, family_of, siblings }
+import ./samples { Kids, Line, family_of, siblings }
 
 fn play(movie: Movie) -> Player { Player(movie.svg().xml()) }
 
@@ -157,4 +157,92 @@ test "an overtaking that rests on a guess says so" {
   movie = Movie(children, :date, :cm)
   at = movie.schedule.pauses[1].span.start
   expect play(movie).words("overtakings", at) == ["Ben overtakes Gran? (a guess)"]
+}
+
+// Finds the overtakings from the rule in NOTES.md, without the timeline's help.
+fn expected_banners(movie: Movie) -> List<(Int, Size, Size, Text)> {
+  timeline = movie.schedule.timeline
+  is_by_date = timeline.alignment is :date
+  var found = List<(Int, Size, Size, Text)>()
+  for passer, ours in movie.children {
+    for passed, theirs in movie.children {
+      if passer == passed { continue }
+      var was_behind = false, change: (Int, Bool)? = none
+      for day in timeline.first_day..=timeline.last_day {
+        our = ours.stature_at(if is_by_date { day - ours.born } else { day })
+        their = theirs.stature_at(if is_by_date { day - theirs.born } else { day })
+        lead = (our.height() else continue) - (their.height() else continue)
+        change = if lead <= 0 {
+          none
+        } else {
+          change else (day, our is :guessed(_) or their is :guessed(_))
+        }
+
+        if lead.abs() < 1_000 { continue }
+        if was_behind and change is some((since, is_guess)) {
+          event =
+            "{ours.name} overtakes {theirs.name}{if is_by_date { "" } else { " at this age" }}"
+          found.push((since, passer, passed, event + if is_guess { "? (a guess)" } else { "!" }))
+        }
+
+        was_behind = lead < 0
+      }
+    }
+  }
+
+  found.sorted()
+}
+
+test "any overtaking stops the movie for 2.5 seconds, and nothing else has a banner" (
+  kids: Kids,
+  alignment: Alignment,
+) {
+  set_time_limit(120s)
+  movie = Movie(family_of(samples.list_of_kids(kids)).children, alignment, :cm)
+  screen = play(movie)
+  banners = screen.banners()
+  expected = expected_banners(movie)
+  expect banners.map(banner => banner.words) == expected.map(each => each.3)
+  for index, banner in banners {
+    (day, passer, passed, _) = expected[index]
+    expect (banner.end - banner.start - 2500ms).abs() <= 1us
+
+    // A microsecond is allowed for the rounding of times.
+    (start, end) = (banner.start + 2us, banner.end - 2us)
+    expect movie.schedule.hold(day).start < start and end < movie.schedule.hold(day).end
+    expect screen.words("overtakings", start) == [banner.words]
+    expect screen.words("clock", start) == screen.words("clock", end)
+    expect screen.height(passer, start) > screen.height(passed, start)
+    for place in 0..movie.children.size {
+      expect screen.height(place, start) == screen.height(place, end)
+    }
+  }
+}
+
+test "any figure is there just from birth, and follows its curve" (
+  kids: Kids,
+  alignment: Alignment,
+) {
+  set_time_limit(120s)
+  list = samples.list_of_kids(kids)
+  check_heights(list, alignment)
+  check_guesses(list, alignment)
+  movie = Movie(family_of(list).children, alignment, :cm)
+  screen = play(movie)
+  timeline = movie.schedule.timeline
+  for place, child in movie.children {
+    birth = if alignment is :date { child.born } else { 0 }
+    arrival = movie.schedule.hold(max(birth, timeline.first_day)).start
+    expect screen.shows("figure-{place}", arrival)
+      and screen.shows("figure-{place}", movie.reel.length)
+    if birth > timeline.first_day {
+      expect not screen.shows("figure-{place}", 0s)
+        and not screen.shows("figure-{place}", arrival - 10us)
+    }
+
+    for day in max(birth, timeline.first_day)..=timeline.last_day by 97 {
+      fitted = F64(height_at(child, day - birth)) / 1e6
+      expect screen.height(place, movie.schedule.hold(day).start).is_near(fitted, 0.001)
+    }
+  }
 }

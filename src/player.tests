@@ -184,6 +184,27 @@ pub fn Player.height(self, place: Size, at: Duration) -> F64 {
   even_scale(@growth(place).numbers_at(at))
 }
 
+// When each banner comes and goes, with its words.
+pub data Banner { start: Duration, end: Duration, words: Text }
+
+pub fn Player.banners(self) -> List<Banner> {
+  @all_inside("overtakings", "text").map(text => {
+    track = @nodes[@parent_of(@parent_of(text))].animations[0]
+    expect track.attribute == "display" and track.values == ["none", "inline", "none"]
+    Banner {
+      start: duration(track.times[1]),
+      end: duration(track.times[2]),
+      words: @nodes[text].text,
+    }
+  })
+}
+
+fn Player.parent_of(self, index: Size) -> Size { @nodes[index].parent else panic("it's inside") }
+
+fn duration(seconds: F64) -> Duration {
+  1us * ((seconds * 1e6).round().to_int() else panic("it's a time"))
+}
+
 // The attributes that a viewer without animation shows differently from the movie's end.
 pub fn Player.still_frame_faults(self) -> List<Text> {
   @nodes.flat_map(

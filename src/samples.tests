@@ -2,6 +2,7 @@
 import time
 import ./entries
 import ./family { Family }
+import ./typical
 
 pub const today = time.Date { year: 2027, month: 1, day: 8 }
 
@@ -28,6 +29,28 @@ pub fn list_of(lines: [Line]) -> Text {
 
 fn date_at(step: Step) -> time.Date {
   time.Date { year: 2018 + step / 4, month: 1 + step % 4 * 3, day: 1 }
+}
+
+// A generated child, born within six years of the others and measured at any age up to 44. Each
+// mark is within 8% of a typical height, so that most are believed and children often overtake.
+pub data Kid { birthday: u8, first: (u8, u8), others: OtherMarks }
+pub type OtherMarks = List<(u8, u8)> where it.size <= 5
+pub type Kids = List<Kid> where 1 <= it.size <= 3
+
+pub fn list_of_kids(kids: [Kid]) -> Text {
+  var text = ""
+  for index, kid in kids {
+    name = ["Ann", "Ben", "Cy"][index]
+    born = time.Date { year: 1975, month: 1, day: 1 }.day_number() + 8 * Int(kid.birthday)
+    text.add("{name}, {time.Date.from_day_number(born)}, born\n")
+    for (step, spread) in kid.others + [kid.first] {
+      age = Int(step) * Int(step) / 4
+      millimeters = typical.height(age) * (92 + spread % 17) / 100_000
+      text.add("{name}, {time.Date.from_day_number(born + age)}, {millimeters} mm\n")
+    }
+  }
+
+  text
 }
 
 // Ben is two years younger than Ann. He passes her in 2024, and age for age, as a toddler.

@@ -12,7 +12,7 @@ import ./stage { Stage }
 import ./timeline { Alignment, Timeline }
 import ./typical
 
-// Between its marks, a figure's height is pinned to its curve this often, in days.
+// A figure's height is pinned to its curve this often, in days, for as long as the curve may rise.
 const height_step = 10
 
 type Movie { children: [Child], schedule: Schedule, reel: Reel, stage: Stage, units: Units }
@@ -281,7 +281,7 @@ fn Movie.pins(self, child: Child) -> List<Pin> {
   }
 
   var ages = child.marks.map(mark => Int(mark.age))
-  for age in 0..=typical.grown_up by height_step {
+  for age in 0..=max(typical.grown_up, child.last_mark().age) by height_step {
     invariant every mark in child.marks { ages.has(mark.age) }
 
     ages.push(age)

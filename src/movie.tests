@@ -246,3 +246,25 @@ test "any figure is there just from birth, and follows its curve" (
     }
   }
 }
+
+// The years before Ben's birth go by quickly, and Dad has no mark near the end of them.
+test "a grown-up doesn't pass another on screen without an overtaking" {
+  list = """
+    Mum, 1960-01-01, born
+    Mum, 1980-01-01, 170.3
+    Mum, 2020-01-01, 172.3
+    Dad, 1960-01-01, born
+    Dad, 1980-01-01, 170
+    Dad, 2000-01-01, 171
+    Dad, 2020-01-01, 172
+    Ben, 2000-01-01, born
+    Ben, 2001-01-01, 70
+    """
+  movie = Movie(family_of(list).children, :date, :cm)
+  screen = play(movie)
+  expect screen.banners().is_empty()
+  for age in typical.years(20)..=typical.years(60) by 100 {
+    at = movie.time_at(0, age)
+    expect screen.height(0, at) > screen.height(1, at)
+  }
+}

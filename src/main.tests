@@ -1,5 +1,6 @@
 // These tests run the real main on a simulated machine.
 import server/scenarios { CommandResult, read_file, run_command, write_file }
+import ./samples { Line }
 
 const list = "Ann, 1995-06-01, born\nAnn, 2000-06-01, 110\nAnn, 2000-07-01, 131\n"
 
@@ -23,6 +24,23 @@ test "saves the movie and prints the report, or else prints both" with scenarios
     expect saved.starts_with("<svg ") and saved.ends_with("</svg>\n")
     expect run_command("marks") == CommandResult { stdout: saved, stderr: expected_report }
     expect run_command("marks --by age").stdout != saved
+  })
+}
+
+test "each mark in any list is on the doorframe or in the report, never both" (lines: List<Line>)
+    with scenarios {
+  set_time_limit(120s)
+  with_tool(() => {
+    // A smudge may be blank, a comment or several lines, so those are all made one word.
+    plain = lines.map(line => if line is :smudge(_) { Line.smudge("smudge") } else { line })
+    text = samples.list_of(plain)
+    write_file("marks", text)
+    ran = run_command("marks")
+    for index, line in text.lines() {
+      is_listed = ran.stderr.contains("\n  line {index + 1}: {line}\n    ")
+      is_drawn = ran.stdout.contains("id='mark-{index + 1}'")
+      expect if line.ends_with("born") { not is_drawn } else { is_drawn != is_listed }
+    }
   })
 }
 

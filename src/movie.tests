@@ -18,6 +18,11 @@ fn check_heights(list: Str, alignment: Alignment) {
       at = movie.time_at(place, mark.age)
       expect screen.shows("figure-{place}", at)
       expect screen.height(place, at).is_near(F64(mark.height) / 1e6, 0.000001)
+
+      // Its pencil mark appears then, level with the top of the head.
+      expect screen.shows_mark(mark.line, at)
+        and (at == 0s or not screen.shows_mark(mark.line, at - 10us))
+      expect screen.level_of_mark(mark.line).is_near(screen.top_of(place, at), 0.01)
     }
   }
 }
@@ -27,6 +32,14 @@ test "figures match their marks and never shrink" { check_heights(siblings, each
 test "any figures match their marks and never shrink" (lines: List<Line>, alignment: Alignment) {
   set_time_limit(120s)
   check_heights(samples.list_of(lines), alignment)
+}
+
+test "a figure is as tall as the ruler says" {
+  (units, height) = each((Units.cm, "120 cm"), (Units.inches, "4 ft"))
+  children = family_of("Ann, 2010-01-01, born\nAnn, 2017-01-01, {height}").children
+  movie = Movie(children, :date, units)
+  screen = play(movie)
+  expect screen.top_of(0, movie.reel.length).is_near(screen.level_of_tick(height), 0.01)
 }
 
 test "by date, nobody appears before their birth" {

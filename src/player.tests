@@ -184,6 +184,37 @@ pub fn Player.height(self, place: Size, at: Duration) -> F64 {
   even_scale(@growth(place).numbers_at(at))
 }
 
+// How many heads tall a figure is. A head is drawn 100 units tall, and a figure 1,000.
+pub fn Player.heads_tall(self, place: Size, at: Duration) -> F64 {
+  hair = @all_inside("figure-{place}", "path")[5]
+  10.0 / even_scale(@nodes[@parent_of(@parent_of(hair))].animations[0].numbers_at(at))
+}
+
+// The corners of a figure's body. Each is rounded, so it's written between two other points.
+pub fn Player.corners(self, place: Size, at: Duration) -> List<(F64, F64)> {
+  @all_inside("figure-{place}", "path")[..5].flat_map(part => {
+    @nodes[part].animations[0].numbers_at(at).chunks(6).map(points => (points[2], points[3]))
+  })
+}
+
+// How far the top of a figure's head is from the top of the picture, in pixels.
+pub fn Player.top_of(self, place: Size, at: Duration) -> F64 {
+  floor = numbers_in(attribute(@nodes[@find("person-{place}")].tag, "transform"))[1]
+  scale = numbers_in(attribute(@nodes[@find("figure-{place}")].tag, "transform"))[0]
+  floor - 1000.0 * scale * @height(place, at)
+}
+
+// The same, for a pencil mark.
+pub fn Player.level_of_mark(self, line: Int) -> F64 {
+  numbers_in(attribute(@nodes[@all_inside("mark-{line}", "path")[0]].tag, "d"))[1]
+}
+
+// The same, for the tick on the ruler that has this label.
+pub fn Player.level_of_tick(self, label: Str) -> F64 {
+  text = @nodes.find_where(node => node.text == label) else panic("there's no {label}")
+  numbers_in(attribute(@nodes[text - 1].tag, "d"))[1]
+}
+
 // When each banner comes and goes, with its words.
 pub data Banner { start: Duration, end: Duration, words: Text }
 

@@ -86,6 +86,14 @@ test "a number alone is in the chosen units" with scenarios {
   })
 }
 
+test "the movie and the report are in the chosen units" with scenarios {
+  with_tool(() => {
+    write_file("marks", "Ann, 1995-06-01, born\nAnn, 2000-06-01, 43\nAnn, 2000-07-01, 52")
+    ran = run_command("marks --units inches")
+    expect ran.stdout.contains(">3 ft 7 in<") and ran.stderr.contains("line 2 says 43.0 in")
+  })
+}
+
 test "a list that can't be read" with scenarios {
   with_tool(() => {
     expect run_command("x")

@@ -148,6 +148,24 @@ test "a pencil mark appears on its day and stays, unless it was set aside" {
   expect screen.has("mark-10") and not screen.has("mark-11")
 }
 
+test "a pencil mark has a label if there's room, and always a tooltip" {
+  movie = Movie(family_of("{siblings}\nAnn, 2015-02-01, 108.5").children, :date, :cm)
+  screen = play(movie)
+  expect screen.words("mark-3", movie.reel.length) == ["Jan '15"]
+  expect screen.words("mark-11", movie.reel.length).is_empty()
+  expect screen.tooltip("mark-11") == "Ann, 2015-02-01, 108.5 cm"
+}
+
+test "overtakings on one day are announced in turn" {
+  parents =
+    "Mum, 1980-01-01, born\nMum, 2020-01-01, 130\nDad, 1980-01-01, born\nDad, 2020-01-01, 130"
+  screen = play(Movie(family_of("{siblings}\n{parents}").children, :date, :cm))
+  banners = screen.banners()
+  expect banners[0].end == banners[1].start
+  expect screen.words("overtakings", banners[0].start + 1s) == ["Ann overtakes Mum? (a guess)"]
+  expect screen.words("overtakings", banners[1].start + 1s) == ["Ann overtakes Dad? (a guess)"]
+}
+
 test "everything stands still while an overtaking is announced" {
   children = family_of(siblings).children
   movie = Movie(children, :date, :cm)

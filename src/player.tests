@@ -134,6 +134,8 @@ pub fn Player.words(self, id: Str, at: Duration) -> List<Text> {
   @all_inside(id, "text").filter(index => @is_displayed(index, at)).map(index => @nodes[index].text)
 }
 
+pub fn Player.tooltip(self, id: Str) -> Text { @nodes[@all_inside(id, "title")[0]].text }
+
 // A sketch is pale, with a dashed outline that's dark enough to see. Anything between is unclear.
 pub type Finish = solid | sketched | unclear
 

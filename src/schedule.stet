@@ -59,6 +59,8 @@ pub spec fn Schedule.held(self, day: Int) -> Span {
 
 pub fn Schedule.new(children: [Child], timeline: Timeline) -> Schedule {
   claim result.timeline == timeline
+
+  // Each overtaking has one pause.
   claim result.pauses.map(pause => pause.overtaking) == timeline.overtakings(children)
 
   overtakings = timeline.overtakings(children)
@@ -72,7 +74,6 @@ pub fn Schedule.new(children: [Child], timeline: Timeline) -> Schedule {
       holds[holds.size - 1].start < holds[holds.size - 1].end and holds[holds.size - 1].end == now
     }
 
-    invariant every pause in pauses { is_held(pause, holds, timeline.first_day) }
     invariant pauses.size <= overtakings.size
       and every at, pause in pauses { pause.overtaking == overtakings[at] }
     invariant if pauses.size < overtakings.size { overtakings[pauses.size].day >= day }
@@ -138,6 +139,7 @@ fn Schedule.time_of(self, day: Int) -> Duration {
 // The moments at which to pin a changing value, each with its day, so that it's exact on each of
 // `days` and stands still whenever the movie does. Days outside the timeline are left out.
 pub fn Schedule.key_moments(self, days: [Int]) -> List<(Duration, Int)> {
+  // The moments are in order, and each is the start or the end of its day's hold.
   claim every (at, day) in result {
     @timeline.has_day(day) and (at == @held(day).start or at == @held(day).end)
   }
@@ -146,6 +148,7 @@ pub fn Schedule.key_moments(self, days: [Int]) -> List<(Duration, Int)> {
     every i in 0..j { result[i].0 < result[j].0 and result[i].1 <= result[j].1 }
   }
 
+  // No day that's needed is left out.
   claim every day in days {
     if @timeline.has_day(day) { @pins(result, day) }
   }
@@ -161,20 +164,8 @@ pub fn Schedule.key_moments(self, days: [Int]) -> List<(Duration, Int)> {
 
   var moments = List<(Duration, Int)>()
   prove every day in key_days { @timeline.has_day(day) }
-  prove every j in 0..key_days.size {
-    every i in 0..j { key_days[i] < key_days[j] }
-  }
-
   for index, day in key_days {
-    invariant every (at, done) in moments {
-      @timeline.has_day(done) and (at == @held(done).start or at == @held(done).end)
-    }
-
     invariant every moment in moments { index > 0 and moment.1 <= key_days[index - 1] }
-    invariant every j in 0..moments.size {
-      every i in 0..j { moments[i].0 < moments[j].0 and moments[i].1 <= moments[j].1 }
-    }
-
     invariant every i in 0..index { @pins(moments, key_days[i]) }
 
     hold = @hold(day)

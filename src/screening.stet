@@ -129,6 +129,8 @@ fn Run.beats(self, other: Run) -> Bool {
 pub fn believable(marks: [Measurement]) -> List<Measurement> {
   claim growth.is_in_order(result)
   claim result.is_empty() == marks.is_empty()
+
+  // They're among the marks that were given, each agrees with the next, and no more of them could.
   claim is_run_of(result, marks)
   claim every other: List<Measurement> {
     if is_run_of(other, marks) { other.size <= result.size }
@@ -151,7 +153,6 @@ pub fn believable(marks: [Measurement]) -> List<Measurement> {
 
   var kept: List<Measurement> = [candidates[at].mark]
   while runs[at].previous is some(previous) {
-    invariant 0 <= at < runs.size
     invariant kept.size > 0 and kept[kept.size - 1] == candidates[at].mark
     invariant growth.is_in_order(kept.reversed())
     invariant every mark in kept { marks.has(mark) }
@@ -184,13 +185,9 @@ fn best_runs(candidates: [Candidate]) -> List<Run> {
 
   var runs = List<Run>()
   for at, candidate in candidates {
-    invariant runs.size == at
-    invariant every i, run in runs { is_linked(candidates, runs, i, run) }
-    invariant is_longest_at_each(candidates, runs)
-
     var best = Run { size: 1, surprise: first_surprise(candidate), previous: none }
     for previous in reverse 0..at {
-      invariant is_linked(candidates, runs, at, best)
+      // `best` is as long as any run that goes on from a candidate that's been tried.
       invariant every i in previous..at {
         if agree(candidates[i].mark, candidate.mark) { runs[i].size < best.size }
       }

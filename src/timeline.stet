@@ -86,7 +86,6 @@ pub fn Timeline.overtakings(self, children: [Child]) -> List<Overtaking> {
     }
 
     for passed, theirs in statures {
-      invariant every overtaking in found { @is_real(overtaking, children) }
       invariant every one in 0..passer {
         every other in 0..children.size { @misses_none(found, children, one, other) }
       }
@@ -174,18 +173,11 @@ fn lead_takings(leads: [Int]) -> List<Int> {
   for at, lead_now in leads {
     invariant if is_behind { ahead_since > 0 and leads[ahead_since - 1] <= 0 }
     invariant 0 <= ahead_since <= at and every i in ahead_since..at { leads[i] > 0 }
-    invariant every taking in takings { 0 < taking < at and leads[taking - 1] <= 0 < leads[taking] }
+
+    // Each time behind is either still open, or has been answered by a taking.
     invariant every behind in 0..at {
       if leads[behind] <= -1_000 {
         is_behind or any taking in takings { behind < taking }
-      }
-    }
-
-    invariant every ahead in 0..at {
-      every behind in 0..ahead {
-        if leads[behind] <= -1_000 and leads[ahead] >= 1_000 {
-          any taking in takings { behind < taking <= ahead }
-        }
       }
     }
 

@@ -37,6 +37,7 @@ pub fn review(list: [Entry], today: time.Date) -> Family {
   // Each child's birth date and marks are the list's, and as many marks are used as can be.
   claim every child in result.children { is_from(list, child, today) }
   claim keeps_the_most(list, result.children, today)
+  claim has_nobody_twice(result.children)
 
   // The reason that's given for setting a line aside is true.
   claim every listed in result.set_aside {
@@ -109,11 +110,14 @@ fn fit_children(list: [Entry], births: Births, today: time.Date) -> List<Child> 
   proved require births.list == list
   claim every child in result { is_from(list, child, today) }
   claim keeps_the_most(list, result, today)
+  claim has_nobody_twice(result)
 
   possible = possible_marks(list, births, today)
   var children = List<Child>()
   for key, given in births.by_name {
     invariant every child in children { is_from(list, child, today) }
+    invariant has_nobody_twice(children)
+    invariant every child in children { not _rest.has(unicode.name_key(child.name)) }
     invariant every done: Text {
       every born: Int {
         every run: List<Measurement> {

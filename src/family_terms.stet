@@ -66,6 +66,14 @@ spec fn keeps_the_most(list: [Entry], children: [Child], today: time.Date) -> Bo
   }
 }
 
+spec fn has_nobody_twice(children: [Child]) -> Bool {
+  every j in 0..children.size {
+    every i in 0..j {
+      unicode.name_key(children[i].name) != unicode.name_key(children[j].name)
+    }
+  }
+}
+
 spec fn is_true_reason(
   reason: Reason,
   entry: Entry,

@@ -51,7 +51,7 @@ fn read_list(options: Options) -> Text {
 fn latest_today() -> time.Date { time.date(Clock.now() + 14h) }
 
 fn write_results(household: family.Family, options: Options) {
-  // The whole report is printed, where it can't end up in a movie that's printed too.
+  // The whole report is printed: to standard error, if standard output is for the movie.
   claim if succeeds and options.out is not none {
     any io.write_stdout(printed) returned _ {
       printed == report.write(household, options.units).bytes

@@ -162,8 +162,8 @@ proof fn blend_three_grows(
   claim share.blend_three(a, b, c) <= later.blend_three(a, b, c)
 
   // Both inner blends grow, and so the blend between them does.
-  blend_grows(share, later, a, b, a, b)
-  blend_grows(share, later, b, c, b, c)
+  blend_grows(share, later, a, b, a, b)  // the lower one
+  blend_grows(share, later, b, c, b, c)  // the upper one
   blend_grows(
     share,
     later,

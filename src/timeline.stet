@@ -86,10 +86,6 @@ pub fn Timeline.overtakings(self, children: [Child]) -> List<Overtaking> {
     }
 
     for passed, theirs in statures {
-      invariant every one in 0..passer {
-        every other in 0..children.size { @misses_none(found, children, one, other) }
-      }
-
       invariant every other in 0..passed { @misses_none(found, children, passer, other) }
 
       leads = List.filled_by(days, at => lead(ours[at], theirs[at]))
@@ -172,7 +168,6 @@ fn lead_takings(leads: [Int]) -> List<Int> {
   var takings = List<Int>(), is_behind = false, ahead_since = 0
   for at, lead_now in leads {
     invariant if is_behind { ahead_since > 0 and leads[ahead_since - 1] <= 0 }
-    invariant 0 <= ahead_since <= at and every i in ahead_since..at { leads[i] > 0 }
 
     // Each time behind is either still open, or has been answered by a taking.
     invariant every behind in 0..at {

@@ -52,6 +52,14 @@ test "the list is never overwritten" with scenarios {
   })
 }
 
+test "the list isn't overwritten by the movie of another list" with scenarios {
+  with_tool(() => {
+    write_file("hall", "Ben, 1995-06-01, born\nBen, 2000-06-01, 110\n")
+    ran = run_command("hall -o marks")
+    expect read_file("marks") == list and ran.exit_code == 2
+  })
+}
+
 test "with no usable marks, there's a report but no movie" with scenarios {
   with_tool(() => {
     write_file("marks", "Ann, 2000-06-01, 110")

@@ -35,6 +35,10 @@ for name in hard soft here/marks "$PWD/marks"; do
   cmp marks original
 done
 
+# It's also safe when it's piped in, which hides its name.
+sed s/2999/2021/ marks | expect_exit 2 "$PROGRAM" /dev/stdin -o marks
+cmp marks original
+
 expect_exit 2 "$PROGRAM" missing
 expect_text err 'no such file or folder'
 

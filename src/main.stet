@@ -36,6 +36,22 @@ claim before io.save_or_print(out, _) {
   }
 }
 
+// A list that's piped in has no path. So a file that holds anything is only replaced once it's been
+// seen to begin as a movie does.
+claim before io.save_or_print(out, _) {
+  if out is some(path) {
+    any io.stat(looked_at) returned found {
+      looked_at == path
+        and if found is some(file) and file.kind is :file and file.size > 0 {
+          (any io.open(opened) returned _ { opened == path })
+            and any io.File.read_exact(_, at, _) returned start {
+              at == 0 and start is some(bytes) and bytes == "<svg id='movie'".bytes
+            }
+        }
+    }
+  }
+}
+
 type Refusal = not_text | would_overwrite_list
 
 fn read_list(options: Options) -> Text {

@@ -60,6 +60,28 @@ test "the list isn't overwritten by the movie of another list" with scenarios {
   })
 }
 
+test "whatever the parent has written in a file, it's kept" (words: Text, lines: List<Line>)
+    with scenarios {
+  with_tool(() => {
+    for written in [words, samples.list_of(lines)] {
+      if written.is_empty() { continue }
+      write_file("notes", written)
+      ran = run_command("marks -o notes")
+      expect read_file("notes") == written and ran.exit_code == 2
+    }
+  })
+}
+
+test "an empty file or an earlier movie is replaced" with scenarios {
+  with_tool(() => {
+    write_file("a.svg", "")
+    for options in ["--by age", "--by date"] {
+      expect run_command("marks {options} -o a.svg").exit_code == 0
+      expect read_file("a.svg") == run_command("marks {options}").stdout
+    }
+  })
+}
+
 test "with no usable marks, there's a report but no movie" with scenarios {
   with_tool(() => {
     write_file("marks", "Ann, 2000-06-01, 110")

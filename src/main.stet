@@ -52,7 +52,7 @@ claim before io.save_or_print(out, _) {
   }
 }
 
-type Refusal = not_text | would_overwrite_list
+type Refusal = not_text | would_overwrite_list | would_overwrite_other
 
 fn read_list(options: Options) -> Text {
   if options.out is some(out) and io.is_same_file(options.file.path(), out.path()) {
@@ -60,7 +60,15 @@ fn read_list(options: Options) -> Text {
   }
 
   bytes = io.reader(options.file.path()).read_all()
+  if options.out is some(out) and not may_replace(out.path()) { fail Refusal.would_overwrite_other }
   bytes.into_text() else fail Refusal.not_text
+}
+
+// Writing to a pipe or a terminal loses nothing.
+fn may_replace(path: Path) -> Bool {
+  found = io.stat(path) else return true
+  if found.kind is not :file or found.size == 0 { return true }
+  io.open(path).read_exact(0, movie.opening.size) is some(start) and start == movie.opening.bytes
 }
 
 // The date in the time zone that's furthest ahead, so that no mark from today is in the future.
@@ -108,6 +116,8 @@ fn main() -> u8 {
     return match e {
       Refusal(:not_text) => io.report(2, "doorframe: the list isn't UTF-8 text")
       Refusal(:would_overwrite_list) => io.report(2, "doorframe: --out would overwrite the list")
+      Refusal(:would_overwrite_other) =>
+        io.report(2, "doorframe: --out would overwrite a file that isn't one of its movies")
       io.Error(error) => io.report(2, "doorframe: {error}")
     }
   }

@@ -12,6 +12,9 @@ import ./stage { Stage }
 import ./timeline { Alignment, Timeline }
 import ./typical
 
+// How every movie begins, which tells it from a file that mustn't be replaced.
+pub const opening = "<svg id='movie'"
+
 // A figure's height is pinned to its curve this often, in days, for as long as the curve may rise.
 const height_step = 10
 

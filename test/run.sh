@@ -39,6 +39,9 @@ done
 sed s/2999/2021/ marks | expect_exit 2 "$PROGRAM" /dev/stdin -o marks
 cmp marks original
 
+# The movie can still go to a pipe.
+"$PROGRAM" marks -o /dev/stdout | grep '</svg>' > /dev/null
+
 expect_exit 2 "$PROGRAM" missing
 expect_text err 'no such file or folder'
 

@@ -52,3 +52,8 @@ test "every line that's set aside is printed with a reason" (lines: List<samples
     expect printed[at + 1].starts_with("    ") and not printed[at + 1].is_blank()
   }
 }
+
+test "the marks of a child called #2 don't vanish" {
+  printed = write(family_of("{ann}\n#2, 2017-06-01, born\n#2, 2020-06-01, 95"), :cm)
+  expect printed.contains("line 5: #2, 2017-06-01, born") and printed.contains("line 6: #2, ")
+}

@@ -29,6 +29,20 @@ test "a line that only looks like a comment or a heading is an entry" {
   expect parse(line, :cm).map(entry => entry.text) == [line]
 }
 
+test "a child's lines are entries, whatever they're called" {
+  name = "{Char(u8(each(33..127)))}{each("2", "Ann", "2 Ann")}"
+  (separator, value) = (each(", ", ",", "\t"), each("born", "104", "smudged"))
+  line = [name, "2019-03-05", value].join(separator)
+  expect parse(line, :cm).map(entry => entry.text) == [line]
+}
+
+test "comments of every usual shape are passed over" {
+  expect parse(
+    each("#", "#left side", "#-----", "## Left, by the fridge", "# Ann, 2019-03-05, 104"),
+    :cm,
+  ).is_empty()
+}
+
 test "a comment ends with its line, whichever way lines end" {
   ending = each("\n", "\r\n", "\r", "\u{2028}")
   text = "# the left side{ending}Ann, 2019-03-05, 104{ending}{ending}smudge{ending}"

@@ -14,6 +14,7 @@ pub data Mark { name: Text, date: time.Date, height: Height }
 pub table Flaw | message: Str {
   wrong_shape  | "expected a name, a date and a height, with commas between them"
   no_name      | "there's no name"
+  hash_in_name | "a name can't start with #: leave it off, or put a space after it to make a comment"
   bad_date     | "can't read the date: write a real one, as 2019-03-05 or 5 Mar 2019"
   bad_height   | "can't read the height: write it as 104.5 cm, 41 1/8 in or 3 ft 5 in"
 }
@@ -34,7 +35,8 @@ pub fn parse(text: Str, units: Units) -> List<Entry> {
 
   var entries = List<Entry>()
   for index, line in lines_of(text) {
-    if line.is_empty() or line.starts_with("#") or is_heading(line) { continue }
+    is_comment = line.starts_with("#") and not may_be_mark(line)
+    if line.is_empty() or is_comment or is_heading(line) { continue }
     entries.push(Entry { line: index + 1, text: line, content: parse_line(line, units) })
   }
 
@@ -42,7 +44,7 @@ pub fn parse(text: Str, units: Units) -> List<Entry> {
 }
 
 spec fn is_passed_over(line: Text) -> Bool {
-  line.is_empty() or line.starts_with("#") or is_heading(line)
+  line.is_empty() or (line.starts_with("#") and not may_be_mark(line)) or is_heading(line)
 }
 
 spec fn is_entry_for(entry: Entry, number: Int, line: Text, units: Units) -> Bool {
@@ -61,9 +63,16 @@ fn cells(line: Str) -> List<Str> {
   line.split(if line.has(',') { ',' } else { '\t' }).map(cell => unicode.trim(cell))
 }
 
+// `#2, 2019-03-05, 104` may be a second child's mark, or one that was struck out. So it's neither
+// used nor passed over.
+fn may_be_mark(line: Str) -> Bool {
+  cells(line).size > 1 and line.words().first() is some(word) and word.count("#") < word.size
+}
+
 fn is_heading(line: Str) -> Bool { cells(line.lower_ascii()) is ["name", "date", "height"] }
 
 fn parse_line(line: Str, units: Units) -> Content {
+  if line.starts_with("#") { return :unreadable(:hash_in_name) }
   [name, written_date, value] = cells(line) else return :unreadable(:wrong_shape)
   if name.is_empty() { return :unreadable(:no_name) }
   date = parse_date(written_date) else return :unreadable(:bad_date)

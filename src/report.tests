@@ -27,6 +27,7 @@ test "each kind of disagreement names the other line" {
 test "each other reason has its own words" {
   expect explanation("Ann, 2023-06-01").starts_with("expected a name, a date and a height")
   expect explanation(", 2023-06-01, 128") == "there's no name"
+  expect explanation("#Ann, 2023-06-01, 128").starts_with("a name can't start with #")
   expect explanation("Ann, 1/6/2023, 128").starts_with("can't read the date")
   expect explanation("Ann, 2023-06-01, tall").starts_with("can't read the height")
   expect explanation("Anne, 2023-06-01, 128").starts_with("this name has no birth date")

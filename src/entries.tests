@@ -44,7 +44,7 @@ test "comments of every usual shape are passed over" {
 }
 
 test "a comment ends with its line, whichever way lines end" {
-  ending = each("\n", "\r\n", "\r", "\u{2028}")
+  ending = each("\n", "\r\n", "\r", "\u{2028}", "\u{2029}", "\u{b}")
   text = "# the left side{ending}Ann, 2019-03-05, 104{ending}{ending}smudge{ending}"
   expect parse(text, :cm).map(entry => "{entry.line} {entry.text}")
     == ["2 Ann, 2019-03-05, 104", "4 smudge"]

@@ -1,3 +1,5 @@
+import extra/ucd/breaks
+
 const fifth_of_march = time.Date { year: 2019, month: 3, day: 5 }
 
 test "the ways to write a mark" {
@@ -48,6 +50,16 @@ test "a comment ends with its line, whichever way lines end" {
   text = "# the left side{ending}Ann, 2019-03-05, 104{ending}{ending}smudge{ending}"
   expect parse(text, :cm).map(entry => "{entry.line} {entry.text}")
     == ["2 Ann, 2019-03-05, 104", "4 smudge"]
+}
+
+test "a comment hides just what Unicode puts on its line" {
+  for code in 0..0x3100 {
+    char = Char.of(u32(code)) else panic("the surrogates come later")
+    forced = breaks.line_segments("a{char}b").filter(part => part.break_kind is :mandatory)
+    ends_line = forced.size > 1  // The end of the text is always one.
+    entries = parse("# the left side{char}Ann, 2019-03-05, 104", :cm)
+    expect (code, entries.map(entry => entry.line)) == (code, if ends_line { [2] } else { [] })
+  }
 }
 
 test "any text can be read" (text: Text, units: Units) {

@@ -28,7 +28,7 @@
 - Only one mark is used for a child on one day. A repeat is listed too.
 - A name with two different birth dates isn't drawn, and all of its lines are set aside.
 - Names match whatever their case. Dates such as 5/3/2019 are refused, since they're ambiguous.
-- A line ends with LF, CR LF, CR alone or Unicode's line separator.
+- A line ends with LF, CR LF, CR alone or any of Unicode's other line breaks.
 - A line that starts with `#` is a comment. But one like `#2, 2019-03-05, 104`, with columns and no
   space after the `#`, may be a mark, so it's set aside and listed.
 - A line that says `name, date, height` is taken as headings and ignored.

@@ -51,10 +51,13 @@ spec fn is_entry_for(entry: Entry, number: Int, line: Text, units: Units) -> Boo
   entry.line == number and entry.text == line and entry.content == parse_line(line, units)
 }
 
-// Some spreadsheets end a line with CR alone, and some note apps with U+2028. If those weren't line
-// endings, a comment would hide all the marks after it.
+// Unicode's line endings, apart from LF. Spreadsheets, note apps and word processors use them, and
+// if one were left out, a comment would hide all the marks after it. CR LF has to come before CR.
+const line_endings = ["\r\n", "\r", "\u{b}", "\u{c}", "\u{85}", "\u{2028}", "\u{2029}"]
+
 fn lines_of(text: Str) -> List<Text> {
-  plain = text.replace("\r\n", "\n").replace("\r", "\n").replace("\u{2028}", "\n")
+  var plain: Text = text
+  for ending in line_endings { plain = plain.replace(ending, "\n") }
   plain.trim_prefix("\u{feff}").lines().map(line => copy unicode.trim(line))
 }
 

@@ -63,6 +63,8 @@ test "a comment hides just what Unicode puts on its line" {
 }
 
 test "any text can be read" (text: Text, units: Units) {
-  lone_endings = text.count("\r") - text.count("\r\n") + text.count("\u{2028}")
+  lone_endings = text.char_list()
+      .count(char => char is '\u{b}'..='\r' | '\u{85}' | '\u{2028}' | '\u{2029}')
+    - text.count("\r\n")
   expect parse(text, units).size <= text.lines().size + lone_endings
 }

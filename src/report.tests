@@ -58,3 +58,14 @@ test "the marks of a child called #2 don't vanish" {
   printed = write(family_of("{ann}\n#2, 2017-06-01, born\n#2, 2020-06-01, 95"), :cm)
   expect printed.contains("line 5: #2, 2017-06-01, born") and printed.contains("line 6: #2, ")
 }
+
+test "a spreadsheet's cell may have a comma in it" {
+  expect write(family_of("Al, Jr.\t2015-06-01\tborn\nAl, Jr.\t2020-06-01\t110"), :cm)
+    == "Al, Jr.: used 1 mark, on 2020-06-01\n\nNothing was set aside.\n"
+  expect explanation("Ann\tJun 1, 2023\t128").starts_with("can't read the date")
+  expect explanation("Ann\t2023-06-01\t128,5").starts_with("can't read the height")
+}
+
+test "a line that lacks a comma isn't quoted with one" {
+  expect not write(family_of("Ann\t2023-06-01, 128"), :cm).contains("Ann, 2023-06-01, 128")
+}

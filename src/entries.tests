@@ -16,6 +16,18 @@ expect parse_line("Ann, 2019-03-05, 104,5", :cm) == :unreadable(:wrong_shape)
 expect parse_line(", 2019-03-05, 104", :cm) == :unreadable(:no_name)
 expect parse_line("Ann, 2019-03-05, smudged", :cm) == :unreadable(:bad_height)
 
+test "three cells read back, however they're joined" (written: [Text; 3]) {
+  joint = each("\t", " \t ", ",", ", ", ",\t", ", \t", "\t, ", ",\t\t")
+
+  // A cell can hold any text but its own separator.
+  row = written.map(text => {
+    inside = text.replace("\t", " ")
+    if joint.has(',') { "({inside.replace(",", " ")})" } else { "({inside})" }
+  })
+
+  expect cells(row.join(joint)).map(cell => copy cell) == row
+}
+
 test "dates that are unclear or don't exist" {
   expect parse_date(each("5/3/2019", "2019-02-29", "31 Apr 2019", "5 Ma 2019", "5 Mar 19")) is none
 }

@@ -64,10 +64,15 @@ test "whatever the parent has written in a file, it's kept" (words: Text, lines:
     with scenarios {
   with_tool(() => {
     for written in [words, samples.list_of(lines)] {
-      if written.is_empty() { continue }
       write_file("notes", written)
       ran = run_command("marks -o notes")
-      expect read_file("notes") == written and ran.exit_code == 2
+
+      // A movie that was cut short isn't the parent's writing.
+      if written.is_empty() or written.starts_with("<svg id='movie'") {
+        expect read_file("notes") == run_command("marks").stdout and ran.exit_code == 0
+      } else {
+        expect read_file("notes") == written and ran.exit_code == 2
+      }
     }
   })
 }

@@ -61,9 +61,12 @@ fn lines_of(text: Str) -> List<Text> {
   plain.trim_prefix("\u{feff}").lines().map(line => copy unicode.trim(line))
 }
 
-// Cells that are pasted from a spreadsheet have tabs between them.
+// Cells that are pasted from a spreadsheet have tabs between them, and may have commas inside. A
+// tab that's next to a comma is only there to line up the columns.
 fn cells(line: Str) -> List<Str> {
-  line.split(if line.has(',') { ',' } else { '\t' }).map(cell => unicode.trim(cell))
+  pasted = line.split('\t').map(cell => unicode.trim(cell))
+  is_row = pasted.size == 3 and not pasted.any(cell => cell.starts_with(",") or cell.ends_with(","))
+  if is_row or not line.has(',') { pasted } else { line.split(',').map(cell => unicode.trim(cell)) }
 }
 
 // `#2, 2019-03-05, 104` may be a second child's mark, or one that was struck out. So it's neither

@@ -36,7 +36,7 @@ fn notice(listed: SetAside, household: Family, units: Units) -> Text {
       + "{suggestion(listed, household, units)}\n"
   )
 
-  words = printf.replace_control_chars(listed.entry.text.replace("\t", ", "))
+  words = printf.replace_control_chars(listed.entry.text.replace("\t", "  "))
   reason = printf.replace_control_chars(explain(listed.reason, units))
   "  line {listed.entry.line}: {words}\n    {reason}{suggestion(listed, household, units)}\n"
 }

@@ -50,3 +50,7 @@ test "each mark is in a child's curve or is set aside, and never both" (lines: L
   expect (used + listed.map(each => each.entry.line)).sorted()
     == list.filter(entry => entry.content is not :birth(_)).map(entry => entry.line)
 }
+
+test "two files that were joined may each begin with a byte-order mark" {
+  expect reasons("\u{feff}{ann}\u{feff}Ben, 2017-06-01, born\nBen, 2020-06-01, 95").is_empty()
+}

@@ -1,4 +1,5 @@
 import extra/ucd/breaks
+import ./samples { Line }
 
 const fifth_of_march = time.Date { year: 2019, month: 3, day: 5 }
 
@@ -72,6 +73,13 @@ test "a comment hides just what Unicode puts on its line" {
     entries = parse("# the left side{char}Ann, 2019-03-05, 104", :cm)
     expect (code, entries.map(entry => entry.line)) == (code, if ends_line { [2] } else { [] })
   }
+}
+
+test "two lists that are joined say what they said apart" (first: List<Line>, second: List<Line>) {
+  start = each("", "\u{feff}")
+  files = [first, second].map(lines => "{start}{samples.list_of(lines)}")
+  expect parse(files.join(""), :cm).map(entry => entry.content)
+    == files.flat_map(file => parse(file, :cm).map(entry => entry.content))
 }
 
 test "any text can be read" (text: Text, units: Units) {

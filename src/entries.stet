@@ -58,7 +58,9 @@ const line_endings = ["\r\n", "\r", "\u{b}", "\u{c}", "\u{85}", "\u{2028}", "\u{
 fn lines_of(text: Str) -> List<Text> {
   var plain: Text = text
   for ending in line_endings { plain = plain.replace(ending, "\n") }
-  plain.trim_prefix("\u{feff}").lines().map(line => copy unicode.trim(line))
+
+  // Any line may begin with a byte-order mark, if several files were joined.
+  plain.lines().map(line => copy unicode.trim(line.trim_prefix("\u{feff}")))
 }
 
 // Cells that are pasted from a spreadsheet have tabs between them, and may have commas inside. A

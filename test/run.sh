@@ -42,6 +42,12 @@ cmp marks original
 # The movie can still go to a pipe.
 "$PROGRAM" marks -o /dev/stdout | grep '</svg>' > /dev/null
 
+# A run doesn't end well if its report was lost, whichever stream that goes to.
+if [ -w /dev/full ]; then
+  expect_exit 3 sh -c '"$PROGRAM" marks -o movie.svg > /dev/full'
+  expect_exit 3 sh -c '"$PROGRAM" marks 2> /dev/full'
+fi
+
 expect_exit 2 "$PROGRAM" missing
 expect_text err 'no such file or folder'
 

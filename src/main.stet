@@ -83,8 +83,8 @@ fn write_results(household: family.Family, options: Options) {
   }
 
   claim if succeeds and options.out is none {
-    any io.print_error(printed) returned _ {
-      printed == report.write(household, options.units).trim_end()
+    any Stderr.write(printed) returned answer {
+      answer is :done and printed == report.write(household, options.units).bytes
     }
   }
 

@@ -94,7 +94,11 @@ fn write_results(household: family.Family, options: Options) {
   }
 
   findings = report.write(household, options.units)
-  if options.out is none { io.print_error(findings.trim_end()) } else { io.write_stdout(findings) }
+  if options.out is not none {
+    io.write_stdout(findings)
+  } else if Stderr.write(findings) is :failed(reason) {
+    fail io.Error { path: "standard error", reason }
+  }
 }
 
 fn main() -> u8 {

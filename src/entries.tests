@@ -1,4 +1,3 @@
-import extra/ucd/breaks
 import ./samples { Line }
 
 const fifth_of_march = time.Date { year: 2019, month: 3, day: 5 }
@@ -68,8 +67,9 @@ test "a comment ends with its line, whichever way lines end" {
 test "a comment hides just what Unicode puts on its line" {
   for code in 0..0x3100 {
     char = Char.of(u32(code)) else panic("the surrogates come later")
-    forced = breaks.line_segments("a{char}b").filter(part => part.break_kind is :mandatory)
-    ends_line = forced.size > 1  // The end of the text is always one.
+
+    // Any whitespace that doesn't move along the line starts a new one.
+    ends_line = char.is_space() and char != '\t' and unicode.category(char) is not :space_separator
     entries = parse("# the left side{char}Ann, 2019-03-05, 104", :cm)
     expect (code, entries.map(entry => entry.line)) == (code, if ends_line { [2] } else { [] })
   }

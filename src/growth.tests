@@ -2,6 +2,11 @@ import ./typical { years }
 
 // Each mark is (years, centimeters).
 fn child_with(marks: [(Int, Int)]) -> Child {
+  require marks.size > 0
+  require every at in 1..marks.size {
+    marks[at - 1].0 < marks[at].0 and marks[at - 1].1 <= marks[at].1
+  }
+
   Child("Ann", 0, marks.map(mark => Measurement {
     line: 0,
     age: years(mark.0),

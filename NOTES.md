@@ -8,6 +8,12 @@
   the two is then set aside, though it's more likely a slouch than a copying mistake.
 - "A place in line" is read as a fixed place, with the eldest nearest the door. Children don't swap
   places when one overtakes another.
+- A height is read as it's written: `5.4 ft` is 5 ft 4.8 in, and `3 ft 15 in` is 51 in. Either may be
+  a slip, but it's only set aside if it doesn't fit the other marks. Should they be refused?
+- Every overtaking gets a pause, even between two guesses. Thirty children by age can make a movie
+  of 24 minutes and 39 MB. Should a crowd get fewer pauses?
+- With `-o /dev/stdout`, the report follows the SVG on standard output, which spoils the picture.
+  Should it go to standard error, as it does without `-o`?
 
 ## Rules that must always hold
 1. On the date of a mark that was accepted, my child's figure is exactly that tall.
@@ -34,8 +40,9 @@
 - A line that says `name, date, height` is taken as headings and ignored.
 - Guesses, and the shape of the curve between marks, follow one rough growth chart for both sexes.
   They aren't medical estimates.
-- By date, the movie opens two years before the first mark, or at that child's birth if that's later.
-  Either way it ends on the last mark, holds for 5 seconds, and starts again.
+- By date, the movie opens as late as it can while showing the two years before each child's first
+  mark, or all of their life until then if that's shorter. By date or by age, it ends on the last
+  mark, holds for 5 seconds, and starts again.
 - A year takes about 2.2 seconds, and much less while nobody on screen is under 20.
 - An overtaking goes from at least 1 mm behind to at least 1 mm ahead. It pauses the movie for 2.5
   seconds on the day that the lead changes, and is called a guess if either height is one.

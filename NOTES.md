@@ -1,17 +1,8 @@
 # Notes
 
 ## Open questions
-- The spec has children appear no earlier than their birth, but a doorframe only has names, dates
-  and heights. So the parent adds a `born` line for each child. A child without one isn't drawn,
-  and their marks are set aside with that reason. No birth date is ever made up.
-- A figure can't both match every mark and never shrink if a later mark is even 1 mm lower. One of
-  the two is then set aside, though it's more likely a slouch than a copying mistake.
-- "A place in line" is read as a fixed place, with the eldest nearest the door. Children don't swap
-  places when one overtakes another.
 - A height is read as it's written: `5.4 ft` is 5 ft 4.8 in, and `3 ft 15 in` is 51 in. Either may be
   a slip, but it's only set aside if it doesn't fit the other marks. Should they be refused?
-- Every overtaking gets a pause, even between two guesses. Thirty children by age can make a movie
-  of 24 minutes and 39 MB. Should a crowd get fewer pauses?
 - With `-o /dev/stdout`, the report follows the SVG on standard output, which spoils the picture.
   Should it go to standard error, as it does without `-o`?
 
@@ -25,12 +16,15 @@
 7. My list of marks is never overwritten. It may be the only copy, once the doorframe is painted.
 
 ## Other rules
+- Each child needs a `born` line. A child without one isn't drawn, and their marks are set aside
+  with that reason. No birth date is ever made up.
 - A mark is set aside if it's dated before birth, after today or past the age of 125, or if it's
   under 55% or over 145% of a typical height for that age.
 - Of the rest, as many as possible are kept such that each step is believable: no shrinking, at most
   1.5 times typical growth plus 2 cm (and for a spurt between 8 and 19, 6 cm more a year, up to 12),
   and until 11, at least half of typical growth less 2 cm. Ties go to the marks that are closest to
   typical.
+- Of two marks that would mean shrinking, even by 1 mm, one is set aside.
 - Only one mark is used for a child on one day. A repeat is listed too.
 - A name with two different birth dates isn't drawn, and all of its lines are set aside.
 - Names match whatever their case. Dates such as 5/3/2019 are refused, since they're ambiguous.
@@ -40,11 +34,14 @@
 - A line that says `name, date, height` is taken as headings and ignored.
 - Guesses, and the shape of the curve between marks, follow one rough growth chart for both sexes.
   They aren't medical estimates.
+- Places in line are fixed, with the eldest nearest the door. Children don't swap places when one
+  overtakes another.
 - By date, the movie opens as late as it can while showing the two years before each child's first
   mark, or all of their life until then if that's shorter. By date or by age, it ends on the last
   mark, holds for 5 seconds, and starts again.
 - A year takes about 2.2 seconds, and much less while nobody on screen is under 20.
 - An overtaking goes from at least 1 mm behind to at least 1 mm ahead. It pauses the movie for 2.5
   seconds on the day that the lead changes, and is called a guess if either height is one.
+- Every overtaking pauses, even between two guesses, and however large the crowd.
 - A pencil mark has no label if the one before is too close, but it always has a tooltip.
 - A viewer that can't animate shows the last frame.

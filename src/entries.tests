@@ -16,6 +16,57 @@ expect parse_line("Ann, 2019-03-05, 104,5", :cm) == :unreadable(:wrong_shape)
 expect parse_line(", 2019-03-05, 104", :cm) == :unreadable(:no_name)
 expect parse_line("Ann, 2019-03-05, smudged", :cm) == :unreadable(:bad_height)
 
+// The height in micrometers of a mark that's written like this, or why it can't be used.
+fn reading_of(height: Str, units: Units) -> Text {
+  match parse_line("Ann, 2019-03-05, {height}", units) {
+    :mark(mark) => "{mark.height}"
+    :unreadable(flaw) => flaw.message
+    :birth(_) => panic("a height isn't a birth")
+  }
+}
+
+// Every eighth of an inch up to two feet, as a decimal and as a fraction, with how many it is.
+fn written_inches() -> List<(Text, Int)> {
+  var written = List<(Text, Int)>()
+  for eighths in 0..=24 * 8 {
+    written.push(("{F64(eighths) / 8.0}", eighths))
+    written.push(("{eighths / 8} {eighths % 8}/8", eighths))
+  }
+
+  written
+}
+
+const use_whole_feet =
+  "feet must be a whole number, with under 12 inches after them: write it as 5 ft 4 in"
+
+test "feet are used just if they're whole, with under 12 inches" (feet: u8, units: Units) {
+  decimals = each("", ".", ".0", ".4", ".11")
+  (foot_sign, inch_sign) = each((" ft ", " in"), ("FEET", "inches"), ("'", "\""), ("’ ", ""))
+  inches = written_inches().map(((number, eighths)) => ("{number}{inch_sign}", eighths))
+  for (after, eighths) in inches + [("", 0)] {
+    text = "{feet}{decimals}{foot_sign}{after}"
+    micrometers = Int(feet) * 304_800 + eighths * 3_175
+    is_proper = decimals.is_empty() and eighths < 12 * 8
+    expect (text, reading_of(text, units))
+      == (text, if is_proper { "{micrometers}" } else { use_whole_feet })
+  }
+}
+
+test "it's what the inches come to that counts" {
+  expect reading_of("3 ft 11.99999 in", :cm) == "1219200"
+  expect reading_of(each("3 ft 11.5 1/2 in", "3 ft 11.7 3/10", "3 ft 012"), :cm) == use_whole_feet
+}
+
+test "feet with anything but inches after them can't be read, whole or not" (number: u8) {
+  feet = each("4 ft ", "4.4 ft ", "4'", "0 feet ")
+  ending = each(" cm", "CM", " mm", " m", ".5 cm", " 1/2 m", " ft", " hands")
+  expect reading_of("{feet}{number}{ending}", each(Units.all)) == Flaw.bad_height.message
+}
+
+test "feet that are out of range can't be read, whole or not" {
+  expect reading_of(each("9999 ft", "9999.5 ft", "3 ft 99999 in"), :cm) == Flaw.bad_height.message
+}
+
 test "three cells read back, however they're joined" (written: [Text; 3]) {
   joint = each("\t", " \t ", ",", ", ", ",\t", ", \t", "\t, ", ",\t\t")
 

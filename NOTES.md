@@ -1,8 +1,7 @@
 # Notes
 
 ## Open questions
-- A height is read as it's written: `5.4 ft` is 5 ft 4.8 in, and `3 ft 15 in` is 51 in. Either may be
-  a slip, but it's only set aside if it doesn't fit the other marks. Should they be refused?
+- `4 ft.2 in` is read as 4 ft 0.2 in, though the dot may belong to `ft.`. Should it be refused?
 - With `-o /dev/stdout`, the report follows the SVG on standard output, which spoils the picture.
   Should it go to standard error, as it does without `-o`?
 
@@ -14,6 +13,8 @@
 5. A height from before a child's first mark or after their last is visibly a guess.
 6. The movie pauses when one child overtakes another.
 7. My list of marks is never overwritten. It may be the only copy, once the doorframe is painted.
+8. A height that I wrote in feet is used only if it's whole feet and under 12 inches. Otherwise it's
+   listed with a reason.
 
 ## Other rules
 - Each child needs a `born` line. A child without one isn't drawn, and their marks are set aside
@@ -28,6 +29,9 @@
 - Only one mark is used for a child on one day. A repeat is listed too.
 - A name with two different birth dates isn't drawn, and all of its lines are set aside.
 - Names match whatever their case. Dates such as 5/3/2019 are refused, since they're ambiguous.
+- Feet with a decimal point, even `4.0 ft`, or with inches that come to 12 or more, are set aside
+  with no suggested height. Feet that are followed by cm, mm or m get "can't read the height",
+  which comes first whenever both apply.
 - A line ends with LF, CR LF, CR alone or any of Unicode's other line breaks.
 - A line that starts with `#` is a comment. But one like `#2, 2019-03-05, 104`, with columns and no
   space after the `#`, may be a mark, so it's set aside and listed.

@@ -17,6 +17,7 @@ pub table Flaw | message: Str {
   hash_in_name | "a name can't start with #: leave it off, or put a space after it to make a comment"
   bad_date     | "can't read the date: write a real one, as 2019-03-05 or 5 Mar 2019"
   bad_height   | "can't read the height: write it as 104.5 cm, 41 1/8 in or 3 ft 5 in"
+  bad_feet     | "feet must be a whole number, with under 12 inches after them: write it as 5 ft 4 in"
 }
 
 // A line that can't be read is still an entry, so that the report can list it.
@@ -85,7 +86,13 @@ fn parse_line(line: Str, units: Units) -> Content {
   if name.is_empty() { return :unreadable(:no_name) }
   date = parse_date(written_date) else return :unreadable(:bad_date)
   if value.equals_no_case_ascii("born") { return :birth(Birth { name, date }) }
-  height = heights.parse(value, units) else return :unreadable(:bad_height)
+  height = heights.parse(value, units) catch refusal {
+    return match refusal {
+      :unreadable => :unreadable(:bad_height)
+      :doubtful_feet => :unreadable(:bad_feet)
+    }
+  }
+
   :mark(Mark { name, date, height })
 }
 

@@ -26,32 +26,46 @@ const endings: [(Str, Int); 6] = [
   ("\"", inch),
 ]
 
+pub type Refusal = unreadable | doubtful_feet
+
 // Reads a height such as 104.5, 104.5 cm, 1.04 m, 41 1/8 in, 3 ft 5 in or 3'5". A number alone is
 // in `units`.
-pub fn parse(text: Str, units: Units) -> Height? {
+pub fn parse(text: Str, units: Units) -> Height {
   plain = text.lower_ascii().replace("’", "'").replace("”", "\"").replace("''", "\"")
-  micrometers = match plain.replace("feet", "'").replace("ft", "'").cut('\'') {
-    (feet, some(inches)) => try parse_feet_and_inches(feet, inches)
-    (length, none) => try parse_length(length, units)
-  }
-
-  Height.of(try micrometers.round().to_int())
-}
-
-fn parse_feet_and_inches(feet: Str, inches: Str) -> F64? {
-  whole_feet = try parse_decimal(feet.trim())
-  rest = if inches.is_blank() { 0.0 } else { try parse_length(inches, :inches) }
-  whole_feet * F64(foot) + rest
-}
-
-fn parse_length(text: Str, units: Units) -> F64? {
-  for (ending, length) in endings {
-    if text.trim().strip_suffix(ending) is some(number) {
-      return (try parse_number(number)) * F64(length)
+  match plain.replace("feet", "'").replace("ft", "'").cut('\'') {
+    (feet, some(inches)) => parse_feet_and_inches(feet, inches)
+    (length, none) => {
+      (number, unit) = cut_unit(length, units)
+      count = parse_number(number) else fail Refusal.unreadable
+      to_height(count * F64(unit))
     }
   }
+}
 
-  (try parse_number(text)) * F64(units.length)
+// 4.4 ft may be meant as 4 ft 4 in, and 3 ft 12 in as 3 ft 1/2 in, so both are refused. A height
+// that can't be read at all is refused for that first.
+fn parse_feet_and_inches(feet: Str, rest: Str) -> Height {
+  (inches, unit) = cut_unit(if rest.is_blank() { "0" } else { rest }, :inches)
+  if unit != inch { fail Refusal.unreadable }
+  foot_count = parse_decimal(feet.trim()) else fail Refusal.unreadable
+  inch_count = parse_number(inches) else fail Refusal.unreadable
+  height = to_height(foot_count * F64(foot) + inch_count * F64(inch))
+  if feet.has('.') or inch_count >= 12.0 { fail Refusal.doubtful_feet }
+  height
+}
+
+fn to_height(micrometers: F64) -> Height {
+  rounded = micrometers.round().to_int() else fail Refusal.unreadable
+  Height.of(rounded) else fail Refusal.unreadable
+}
+
+// The text before the unit's name, and the unit's length.
+fn cut_unit(text: Str, units: Units) -> (Str, Int) {
+  for (ending, length) in endings {
+    if text.trim().strip_suffix(ending) is some(number) { return (number, length) }
+  }
+
+  (text, units.length)
 }
 
 fn parse_number(text: Str) -> F64? {

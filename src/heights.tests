@@ -14,7 +14,7 @@ expect parse("4' 1/2", :cm) == 1_231_900
 
 test "what isn't a height" {
   text = each("", "cm", ".", "-5", "1e2", "nan", "10 4", "411/2", "4 1/0", "'5", "99999999999999")
-  expect parse(text, :cm) is none
+  expect parse(text, :cm) fails :unreadable
 }
 
 expect show(1_045_000, :cm) == "104.5 cm"
@@ -22,6 +22,6 @@ expect show(999_600, :cm) == "100.0 cm"
 expect show(1_054_100, :inches) == "41.5 in"
 
 test "a height reads back as it's shown, to a tenth of a unit" (height: Height, units: Units) {
-  again = parse(show(height / 2, units), :cm) else panic("a height that's shown can be read")
+  again = parse(show(height / 2, units), :cm)
   expect (again - height / 2).abs() <= units.length / 20
 }

@@ -212,3 +212,17 @@ test "whole feet, and decimals of other units, are used" with scenarios {
     """
   expect_report(marks, expected, "--units inches")
 }
+
+test "-o /dev/stdout prints what's printed without -o" with scenarios {
+  with_tool(() => {
+    expect run_command("marks -o {each("/dev/stdout", "/dev/fd/1")}") == run_command("marks")
+  })
+}
+
+test "with -o /dev/stdout and no movie, the report still goes to standard error" with scenarios {
+  with_tool(() => {
+    write_file("marks", "Di, 2020-06-01, 110\n")
+    ran = run_command("marks -o /dev/stdout")
+    expect ran.exit_code == 1 and ran.stdout == "" and ran.stderr.contains("no birth date")
+  })
+}

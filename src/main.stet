@@ -52,6 +52,19 @@ claim before io.save_or_print(out, _) {
   }
 }
 
+// The report would spoil a movie on standard output, or be lost when that file is replaced. So
+// apart from --help, only the movie is printed there, unless the system has said that --out leads
+// somewhere else.
+claim never uses Stdout except [cli.read, cli.report, io.save_or_print, io.write_stdout]
+
+claim before io.write_stdout(_) {
+  any cli.read<Options>(_, _, _, _, _) returned options {
+    options.out is some(out) and any io.is_same_file(path, other) returned is_same {
+      path == out.path() and other.display() == "/dev/stdout" and not is_same
+    }
+  }
+}
+
 type Refusal = not_text | would_overwrite_list | would_overwrite_other
 
 fn read_list(options: Options) -> Text {
@@ -111,6 +124,11 @@ fn main() -> u8 {
           and identical(household, family.review(entries.parse(list, given.units), today))
       }
     }
+  }
+
+  // A run that prints the report on standard output hasn't printed the movie there.
+  claim if io.write_stdout called {
+    every io.save_or_print(out, _) returned _ { out is not none }
   }
 
   claim result > 1 or read_list never called or write_results returned _

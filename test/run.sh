@@ -39,13 +39,41 @@ done
 sed s/2999/2021/ marks | expect_exit 2 "$PROGRAM" /dev/stdin -o marks
 cmp marks original
 
-# The movie can still go to a pipe.
-"$PROGRAM" marks -o /dev/stdout | grep '</svg>' > /dev/null
+# Under any name for standard output, each stream gets what it gets without -o. That's tried with a
+# pipe, and with the file `out`, which has names of its own.
+"$PROGRAM" marks > movie 2> report
+ln -s /dev/stdout to_stdout
+for name in /dev/stdout /dev/fd/1 /dev/./stdout /dev/fd/3 to_stdout; do
+  "$PROGRAM" marks -o "$name" 3>&1 2> err | cmp - movie
+  cmp err report
+done
+
+ln out hard_out
+ln -s out soft_out
+for name in /dev/stdout /dev/fd/1 /dev/fd/3 to_stdout out hard_out soft_out here/out; do
+  expect_exit 0 "$PROGRAM" marks -o "$name" 3>> out
+  cmp out movie
+  cmp err report
+done
+
+# Any other stream gets just the movie, with the report on standard output.
+expect_exit 0 "$PROGRAM" marks -o /dev/stderr
+cmp err movie
+cmp out report
+
+# What can't be overwritten is still refused when standard output leads to it.
+cp marks notes
+for file in marks notes; do
+  expect_exit 2 sh -c '"$PROGRAM" marks -o /dev/stdout >> "$0"' "$file"
+  expect_text err 'would overwrite'
+  cmp "$file" original
+done
 
 # A run doesn't end well if its report was lost, whichever stream that goes to.
 if [ -w /dev/full ]; then
   expect_exit 3 sh -c '"$PROGRAM" marks -o movie.svg > /dev/full'
   expect_exit 3 sh -c '"$PROGRAM" marks 2> /dev/full'
+  expect_exit 3 sh -c '"$PROGRAM" marks -o /dev/stdout 2> /dev/full'
 fi
 
 expect_exit 2 "$PROGRAM" missing

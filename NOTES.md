@@ -2,8 +2,8 @@
 
 ## Open questions
 - `4 ft.2 in` is read as 4 ft 0.2 in, though the dot may belong to `ft.`. Should it be refused?
-- With `-o /dev/stdout`, the report follows the SVG on standard output, which spoils the picture.
-  Should it go to standard error, as it does without `-o`?
+- If the movie can't be written, as on a full disk or after `| head`, the run fails without printing
+  the report. Is that a lost report, by rule 9? A second run gives it.
 
 ## Rules that must always hold
 1. On the date of a mark that was accepted, my child's figure is exactly that tall.
@@ -15,6 +15,8 @@
 7. My list of marks is never overwritten. It may be the only copy, once the doorframe is painted.
 8. A height that I wrote in feet is used only if it's whole feet and under 12 inches. Otherwise it's
    listed with a reason.
+9. A movie that goes to standard output never has the report mixed into it, and the report is never
+   lost.
 
 ## Other rules
 - Each child needs a `born` line. A child without one isn't drawn, and their marks are set aside
@@ -36,6 +38,8 @@
 - A line that starts with `#` is a comment. But one like `#2, 2019-03-05, 104`, with columns and no
   space after the `#`, may be a mark, so it's set aside and listed.
 - A line that says `name, date, height` is taken as headings and ignored.
+- `-o` leads to standard output if it's the same file, pipe or device, under any name. That includes
+  `-o /dev/null > /dev/null`, but `/dev/tty` is a device of its own.
 - Guesses, and the shape of the curve between marks, follow one rough growth chart for both sexes.
   They aren't medical estimates.
 - Places in line are fixed, with the eldest nearest the door. Children don't swap places when one

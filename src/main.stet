@@ -60,7 +60,7 @@ claim never uses Stdout except [cli.read, cli.report, io.save_or_print, io.write
 claim before io.write_stdout(_) {
   any cli.read<Options>(_, _, _, _, _) returned options {
     options.out is some(out) and any io.is_same_file(path, other) returned is_same {
-      path == out.path() and other.display() == "/dev/stdout" and not is_same
+      path == out.path() and other.bytes == "/dev/stdout".bytes and not is_same
     }
   }
 }
@@ -87,27 +87,47 @@ fn may_replace(path: Path) -> Bool {
 // The date in the time zone that's furthest ahead, so that no mark from today is in the future.
 fn latest_today() -> time.Date { time.date(Clock.now() + 14h) }
 
+// Where to save the movie, or none if it's for standard output.
+fn movie_file(options: Options) -> Path? {
+  claim if succeeds and result is some(path) { options.out is some(out) and path == out.path() }
+  claim if succeeds and result is none and options.out is some(out) {
+    out.text() is "/dev/stdout" | "/dev/fd/1" or any io.is_same_file(path, other) returned is_same {
+      path == out.path() and other.bytes == "/dev/stdout".bytes and is_same
+    }
+  }
+
+  out = try options.out
+
+  // `io.save_or_print` prints to these two even on a system that has no such files.
+  if out.text() is "/dev/stdout" | "/dev/fd/1" { return none }
+  if io.is_same_file(out.path(), "/dev/stdout") { none } else { out.path() }
+}
+
 fn write_results(household: family.Family, options: Options) {
   // The whole report is printed: to standard error, if standard output is for the movie.
-  claim if succeeds and options.out is not none {
-    any io.write_stdout(printed) returned _ {
-      printed == report.write(household, options.units).bytes
+  claim if succeeds {
+    any movie_file(given) returned file {
+      identical(given, options)
+        and if file is not none {
+          any io.write_stdout(printed) returned _ {
+            printed == report.write(household, options.units).bytes
+          }
+        } else {
+          any Stderr.write(printed) returned answer {
+            answer is :done and printed == report.write(household, options.units).bytes
+          }
+        }
     }
   }
 
-  claim if succeeds and options.out is none {
-    any Stderr.write(printed) returned answer {
-      answer is :done and printed == report.write(household, options.units).bytes
-    }
-  }
-
+  file = movie_file(options)
   if household.children.size > 0 {
     svg = movie.draw(household.children, options.alignment, options.units)
-    io.save_or_print(options.out?.path(), add => add(svg))
+    io.save_or_print(file, add => add(svg))
   }
 
   findings = report.write(household, options.units)
-  if options.out is not none {
+  if file is not none {
     io.write_stdout(findings)
   } else if Stderr.write(findings) is :failed(reason) {
     fail io.Error { path: "standard error", reason }
@@ -126,9 +146,9 @@ fn main() -> u8 {
     }
   }
 
-  // A run that prints the report on standard output hasn't printed the movie there.
-  claim if io.write_stdout called {
-    every io.save_or_print(out, _) returned _ { out is not none }
+  // If the report is printed on standard output, any movie went to --out.
+  claim io.write_stdout never called or any read_list(given) returned _ {
+    every io.save_or_print(file, _) returned _ { file is not none and file == given.out?.path() }
   }
 
   claim result > 1 or read_list never called or write_results returned _

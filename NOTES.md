@@ -25,8 +25,9 @@
   under 55% or over 145% of a typical height for that age.
 - Of the rest, as many as possible are kept such that each step is believable: no shrinking, at most
   1.5 times typical growth plus 2 cm (and for a spurt between 8 and 19, 6 cm more a year, up to 12),
-  and until 11, at least half of typical growth less 2 cm. Ties go to the marks that are closest to
-  typical.
+  and until 11, at least half of typical growth less 2 cm.
+- Ties go to the marks that are closest to typical, by a sum of squares: the first height's distance
+  from typical in units of 4%, and each gain's in units of 1 cm plus a fifth of the typical gain.
 - Of two marks that would mean shrinking, even by 1 mm, one is set aside.
 - Only one mark is used for a child on one day. A repeat is listed too.
 - A name with two different birth dates isn't drawn, and all of its lines are set aside.

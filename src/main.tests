@@ -226,3 +226,15 @@ test "with -o /dev/stdout and no movie, the report still goes to standard error"
     expect ran.exit_code == 1 and ran.stdout == "" and ran.stderr.contains("no birth date")
   })
 }
+
+test "of two heights on one day, the one that's closer to typical is used" with scenarios {
+  expected = """
+    Ed: used 1 mark, on 2020-06-01
+
+    Set aside 1 line, to check before you paint:
+      line 2: Ed, 2020-06-01, 120
+        line 3 says 110.0 cm on the same day
+
+    """
+  expect_report("Ed, 2015-06-01, born\nEd, 2020-06-01, 120\nEd, 2020-06-01, 110\n", expected)
+}

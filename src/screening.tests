@@ -127,3 +127,68 @@ test "no larger set of marks agrees, and each one left out can be explained" (fe
   expect is_believable(believable(marks))
   expect doubts(rows).size == marks.size - most
 }
+
+// Each is a mark's half year, and how far it is from a typical height, in steps of 2 mm.
+type Offset = Int where -60 <= it <= 60
+type HalfYear = Int where 0 <= it <= 3
+type Strays = List<(HalfYear, Offset)> where it.size <= 7
+
+fn near_typical(first_year: Int, strays: [(HalfYear, Offset)]) -> List<Measurement> {
+  List.filled_by(strays.size, at => {
+    age = years(first_year) + 183 * strays[at].0
+    Measurement { line: at + 1, age, height: typical.height(age) + 2_000 * strays[at].1 }
+  })
+}
+
+test "marks that are exactly typical are kept, whatever rivals they have" (strays: Strays) {
+  first_year = each(0, 5, 12, 30)
+  exact: List<(HalfYear, Offset)> = strays.map(stray => (stray.0, 0))
+  for rows in [strays + exact, exact + strays] {
+    for mark in believable(near_typical(first_year, rows)) {
+      expect mark.height == typical.height(mark.age)
+    }
+  }
+}
+
+// How far some marks are from typical, as NOTES.md gives it, without any of screening.stet.
+fn distance_from_typical(marks: [Measurement]) -> F64 {
+  var total = 0.0
+  for at, mark in marks {
+    (height, usual) = (F64(mark.height) / 1e4, F64(typical.height(mark.age)) / 1e4)
+    if at == 0 {
+      total += ((height / usual - 1.0) / 0.04).powi(2)
+    } else {
+      gain = height - F64(marks[at - 1].height) / 1e4
+      usual_gain = usual - F64(typical.height(marks[at - 1].age)) / 1e4
+      total += ((gain - usual_gain) / (1.0 + 0.2 * usual_gain)).powi(2)
+    }
+  }
+
+  total
+}
+
+fn expect_closest_to_typical(marks: [Measurement]) {
+  kept = believable(marks)
+  by_age = marks.sorted_by(mark => mark.age)
+  for subset in 0..1 << marks.size {
+    other = by_age.filter(mark => (subset >> (mark.line - 1)) % 2 == 1)
+    if other.size == kept.size and is_believable(other) {
+      expect distance_from_typical(kept) <= distance_from_typical(other) + 1e-9
+    }
+  }
+}
+
+test "no set of marks that's as large is closer to typical" (strays: Strays) {
+  expect_closest_to_typical(near_typical(each(0, 5, 12, 30), strays))
+}
+
+// Drawn marks are seldom close calls, which are what show a wrong weight.
+test "close calls between a typical first height and typical growth" {
+  first_year = each(0, 5, 12, 30)
+  for first in -12..=12 {
+    for rival in -12..=12 {
+      expect_closest_to_typical(near_typical(first_year, [(0, first), (0, rival), (1, 10)]))
+      expect_closest_to_typical(near_typical(first_year, [(0, first), (1, rival), (1, 10), (2, 0)]))
+    }
+  }
+}

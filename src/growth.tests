@@ -38,6 +38,21 @@ test "one mark is enough for believable guesses" {
   expect 171 <= centimeters_at(child, years(60)) <= 176
 }
 
+test "guesses follow the chart: in proportion before the first mark, and in step after the last" {
+  (first, last) = each(((1, 70), (3, 101)), ((5, 120), (12, 151)), ((16, 150), (17, 152)))
+  child = child_with([first, last])
+  for age in typical.milestones {
+    usual = F64(typical.height(age))
+    guess = F64(child.stature_at(age).height() else panic("they're born"))
+    if age < years(first.0) {
+      share = F64(first.1) * 1e4 / F64(typical.height(years(first.0)))
+      expect (guess - share * usual).abs() <= 1.0
+    } else if age > years(last.0) {
+      expect guess - F64(last.1) * 1e4 == usual - F64(typical.height(years(last.0)))
+    }
+  }
+}
+
 test "any marks in order can be fitted" (first_age: u16, steps: List<(u8, u16)>) {
   var mark = Measurement { line: 0, age: first_age, height: 500_000 }
   var marks: List<Measurement> = [mark]

@@ -238,3 +238,15 @@ test "of two heights on one day, the one that's closer to typical is used" with 
     """
   expect_report("Ed, 2015-06-01, born\nEd, 2020-06-01, 120\nEd, 2020-06-01, 110\n", expected)
 }
+
+test "a height that can't be right is compared with the usual one" with scenarios {
+  expected = """
+    Flo: used 1 mark, on 2021-01-01
+
+    Set aside 1 line, to check before you paint:
+      line 2: Flo, 2020-09-30, 28
+        too far from the usual 71.1 cm at that age: check the units and the year
+
+    """
+  expect_report("Flo, 2020-01-01, born\nFlo, 2020-09-30, 28\nFlo, 2021-01-01, 75\n", expected)
+}

@@ -250,3 +250,15 @@ test "a height that can't be right is compared with the usual one" with scenario
     """
   expect_report("Flo, 2020-01-01, born\nFlo, 2020-09-30, 28\nFlo, 2021-01-01, 75\n", expected)
 }
+
+test "a mark from the day before is said to be earlier" with scenarios {
+  expected = """
+    Gus: used 1 mark, on 2020-06-01
+
+    Set aside 1 line, to check before you paint:
+      line 3: Gus, 2020-06-02, 119
+        too much growth, as line 2 says 109.0 cm 1 day earlier
+
+    """
+  expect_report("Gus, 2015-06-01, born\nGus, 2020-06-01, 109\nGus, 2020-06-02, 119\n", expected)
+}

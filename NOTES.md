@@ -1,12 +1,14 @@
 # Notes
 
 ## Open questions
-- `4 ft.2 in` is read as 4 ft 0.2 in, though the dot may belong to `ft.`. Should it be refused?
-- If the movie can't be written, as on a full disk or after `| head`, the run fails without printing
-  the report. Is that a lost report, by rule 9? A second run gives it.
+- Only a dot straight after `ft` is refused, so `4 feet.2 in` and `4'.2"` are read as 4 ft 0.2 in.
+  Should they be refused too?
+- A period that includes today ends today, so its chosen day can move when the list is run again
+  later. Is that wanted?
 
 ## Rules that must always hold
-1. On the date of a mark that was accepted, my child's figure is exactly that tall.
+1. On the date of a mark that was accepted, my child's figure is exactly that tall. A loose mark
+   counts as made on its chosen day, here and for guesses and pauses.
 2. Nobody ever shrinks.
 3. Every mark that I copied down is either used, or listed as set aside with a reason.
 4. Nobody appears before they were born.
@@ -16,25 +18,48 @@
 8. A height that I wrote in feet is used only if it's whole feet and under 12 inches. Otherwise it's
    listed with a reason.
 9. A movie that goes to standard output never has the report mixed into it, and the report is never
-   lost.
+   lost, except that a run that can't write its movie may fail without one.
+10. A loose mark is only used on a day within the period that I wrote, and that day is never shown
+    as though I'd written it.
+11. Apart from repeats, no mark is set aside that would fit beside the used ones on some day of its
+    period.
 
 ## Other rules
 - Each child needs a `born` line. A child without one isn't drawn, and their marks are set aside
   with that reason. No birth date is ever made up.
-- A mark is set aside if it's dated before birth, after today or past the age of 125, or if it's
-  under 55% or over 145% of a typical height for that age.
-- Of the rest, as many as possible are kept such that each step is believable: no shrinking, at most
-  1.5 times typical growth plus 2 cm (and for a spurt between 8 and 19, 6 cm more a year, up to 12),
-  and until 11, at least half of typical growth less 2 cm.
-- Ties go to the marks that are closest to typical, by a sum of squares: the first height's distance
-  from typical in units of 4%, and each gain's in units of 1 cm plus a fifth of the typical gain.
+- A mark's period leaves out days before birth or after today. An exact date, which includes
+  `5th birthday`, is a period of one day. A loose date stays loose even if only one day is left.
+- If a month lacks the day of birth, an age is reached on the 1st of the next.
+- The limits on one mark: it isn't past the age of 125, or under 55% or over 145% of a typical
+  height for that age.
+- The limits on each step from one mark to the next: no shrinking, at most 1.5 times typical growth
+  plus 2 cm (and for a spurt between 8 and 19, 6 cm more a year, up to 12), and until 11, at least
+  half of typical growth less 2 cm.
+- First, each mark is put on its period's middle day, and as many as possible are kept within the
+  limits. Of two middle days, the earlier is taken.
+- Ties go to the set with more exact dates, and then to the one that's closest to typical, by a sum
+  of squares: the first height's distance from typical in units of 4%, and each gain's in units of
+  1 cm plus a fifth of the typical gain.
+- Then the first mark in the list that's left out, but keeps to all the limits beside the used marks
+  on some days of its period, is used on the middle one of those days, until none is left. That may
+  be an exact mark, or one that broke a limit by itself on its middle day. A repeat, which has a
+  used mark's period and height, is skipped.
+- A loose mark that's left out gets no suggested height. Its reason is the first that applies: its
+  period is wholly before birth or in the future, it breaks a limit by itself on its middle day, it
+  repeats a line, or no day fits. If birth itself is after today, a period that reaches it is in the
+  future.
+- An exact mark whose reason would cite a loose one "doesn't fit" that line, with no count of days.
+  As with any other mark, there's no suggested height if the two fall on one day.
 - Of two marks that would mean shrinking, even by 1 mm, one is set aside.
 - Only one mark is used for a child on one day. A repeat is listed too.
 - A name with two different birth dates isn't drawn, and all of its lines are set aside.
 - Names match whatever their case. Dates such as 5/3/2019 are refused, since they're ambiguous.
+- A month's name can be cut to three letters or more. `year` and `month` may have an `s` or not, a
+  birthday may have any of `st`, `nd`, `rd` and `th`, and `1 year 18 months` is 30 months. Forms
+  that README.md doesn't give, such as `5½ years` and `age 5.5`, can't be read.
 - Feet with a decimal point, even `4.0 ft`, or with inches that come to 12 or more, are set aside
-  with no suggested height. Feet that are followed by cm, mm or m get "can't read the height",
-  which comes first whenever both apply.
+  with no suggested height. Feet that are followed by cm, mm or m, or a dot straight after `ft`, get
+  "can't read the height", which comes first whenever both apply.
 - A line ends with LF, CR LF, CR alone or any of Unicode's other line breaks.
 - A line that starts with `#` is a comment. But one like `#2, 2019-03-05, 104`, with columns and no
   space after the `#`, may be a mark, so it's set aside and listed.
@@ -52,5 +77,7 @@
 - An overtaking goes from at least 1 mm behind to at least 1 mm ahead. It pauses the movie for 2.5
   seconds on the day that the lead changes, and is called a guess if either height is one.
 - Every overtaking pauses, even between two guesses, and however large the crowd.
-- A pencil mark has no label if the one before is too close, but it always has a tooltip.
+- A pencil mark has no label if the one before is too close, but it always has a tooltip. A loose
+  mark's line is dotted, its label is `~` and its chosen day's month or age, and its tooltip has the
+  date as written. The key explains dotted lines if there are any.
 - A viewer that can't animate shows the last frame.

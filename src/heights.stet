@@ -32,6 +32,9 @@ pub type Refusal = unreadable | doubtful_feet
 // in `units`.
 pub fn parse(text: Str, units: Units) -> Height {
   plain = text.lower_ascii().replace("’", "'").replace("”", "\"").replace("''", "\"")
+
+  // The dot in 4 ft.2 in may end the abbreviation, or be a decimal point.
+  if plain.contains("ft.") { fail Refusal.unreadable }
   match plain.replace("feet", "'").replace("ft", "'").cut('\'') {
     (feet, some(inches)) => parse_feet_and_inches(feet, inches)
     (length, none) => {

@@ -262,3 +262,20 @@ test "a mark from the day before is said to be earlier" with scenarios {
     """
   expect_report("Gus, 2015-06-01, born\nGus, 2020-06-01, 109\nGus, 2020-06-02, 119\n", expected)
 }
+
+test "a dot straight after ft is set aside" with scenarios {
+  marks = """
+    Ivy, 2010-01-01, born
+    Ivy, 2018-01-01, 4 ft.2 in
+    Ivy, 2019-01-01, 4 ft 4.5 in
+    """
+  expected = """
+    Ivy: used 1 mark, on 2019-01-01
+
+    Set aside 1 line, to check before you paint:
+      line 2: Ivy, 2018-01-01, 4 ft.2 in
+        can't read the height: write it as 104.5 cm, 41 1/8 in or 3 ft 5 in
+
+    """
+  expect_report(marks, expected)
+}

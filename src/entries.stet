@@ -1,6 +1,7 @@
 // Reads the parent's list. Each line is `name, date, height` or `name, date, born`.
 import time
 import unicode
+import ./dates
 import ./heights { Height, Units }
 
 // A line that isn't blank, a comment or the column headings. `line` counts from 1.
@@ -84,7 +85,7 @@ fn parse_line(line: Str, units: Units) -> Content {
   if line.starts_with("#") { return :unreadable(:hash_in_name) }
   [name, written_date, value] = cells(line) else return :unreadable(:wrong_shape)
   if name.is_empty() { return :unreadable(:no_name) }
-  date = parse_date(written_date) else return :unreadable(:bad_date)
+  date = dates.parse_full(written_date) else return :unreadable(:bad_date)
   if value.equals_no_case_ascii("born") { return :birth(Birth { name, date }) }
   height = heights.parse(value, units) catch refusal {
     return match refusal {
@@ -94,13 +95,4 @@ fn parse_line(line: Str, units: Units) -> Content {
   }
 
   :mark(Mark { name, date, height })
-}
-
-// 5/3/2019 is refused, since it's in March for some families and in May for others.
-fn parse_date(text: Str) -> time.Date? {
-  [day, month, year] = text.words().list() else return time.Date.parse(text)
-  if month.size < 3 or year.size != 4 { return none }
-  index =
-    try time.month_names.find_where(name => name.lower_ascii().starts_with(month.lower_ascii()))
-  time.Date.of(try year.to_int(), index + 1, try day.to_int())
 }

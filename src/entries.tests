@@ -85,10 +85,6 @@ test "three cells read back, however they're joined" (written: [Text; 3]) {
   expect cells(row.join(joint)).map(cell => copy cell) == row
 }
 
-test "dates that are unclear or don't exist" {
-  expect parse_date(each("5/3/2019", "2019-02-29", "31 Apr 2019", "5 Ma 2019", "5 Mar 19")) is none
-}
-
 test "only blank lines, comments and headings are passed over" {
   text = "\u{feff}Name,Date,Height\r\n\r\n# the left side\r\nAnn, 2019-03-05, 104\r\nsmudge"
   expect parse(text, :cm).map(entry => entry.line) == [4, 5]

@@ -1,11 +1,19 @@
 // One child's height on any day, fitted to their accepted marks.
 import time
+import ./dates { Period }
 import ./heights { Height }
 import ./spline { Point, Spline }
 import ./typical { Age }
 
 // A mark, dated by the child's age. `line` is where it is in the parent's list.
-pub data Measurement { line: Int, age: Age, height: Height }
+pub data Measurement { line: Int, age: Age, height: Height, loose: LooseDate? = none }
+
+// What the parent wrote, for a mark whose day is only our choice. `period` has no days before birth
+// or in the future.
+pub data LooseDate { words: Text, period: Period }
+
+// The days on which the mark may have been made.
+pub fn Measurement.period(self) -> Period { @loose?.period else dates.one_day(@age) }
 
 pub type Stature = unborn | guessed(Height) | measured(Height)
 

@@ -118,14 +118,16 @@ fn first_surprise(first: Candidate) -> F64 {
 }
 
 // The best run of marks that ends at some candidate. `previous` is the candidate before that one.
-type Run { size: Int, surprise: F64, previous: Size? }
+type Run { size: Int, exact_dates: Int, surprise: F64, previous: Size? }
 
 fn Run.beats(self, other: Run) -> Bool {
-  @size > other.size or (@size == other.size and @surprise < other.surprise)
+  if @size != other.size { return @size > other.size }
+  if @exact_dates != other.exact_dates { return @exact_dates > other.exact_dates }
+  @surprise < other.surprise
 }
 
 // Keeps as many marks as possible with no conflict between one and the next. Of several ways to do
-// that, it takes the one that's closest to typical growth.
+// that, it takes the one with the most exact dates, and then the closest to typical growth.
 pub fn believable(marks: [Measurement]) -> List<Measurement> {
   claim growth.is_in_order(result)
   claim result.is_empty() == marks.is_empty()
@@ -185,7 +187,14 @@ fn best_runs(candidates: [Candidate]) -> List<Run> {
 
   var runs = List<Run>()
   for at, candidate in candidates {
-    var best = Run { size: 1, surprise: first_surprise(candidate), previous: none }
+    exact = if candidate.mark.loose is none { 1 } else { 0 }
+    var best = Run {
+      size: 1,
+      exact_dates: exact,
+      surprise: first_surprise(candidate),
+      previous: none,
+    }
+
     for previous in reverse 0..at {
       // `best` is as long as any run that goes on from a candidate that's been tried.
       invariant every i in previous..at {
@@ -195,7 +204,8 @@ fn best_runs(candidates: [Candidate]) -> List<Run> {
       if runs[previous].size + 1 < best.size { continue }
       if conflict(candidates[previous], candidate) is not none { continue }
       surprise = runs[previous].surprise + step_surprise(candidates[previous], candidate)
-      run = Run { size: runs[previous].size + 1, surprise, previous }
+      exact_dates = runs[previous].exact_dates + exact
+      run = Run { size: runs[previous].size + 1, exact_dates, surprise, previous }
       if not best.beats(run) { best = run }  // Of two equal marks, this keeps the first.
     }
 

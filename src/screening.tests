@@ -167,19 +167,36 @@ fn distance_from_typical(marks: [Measurement]) -> F64 {
   total
 }
 
+fn exact_dates(marks: [Measurement]) -> Int { marks.count(mark => mark.loose is none) }
+
 fn expect_closest_to_typical(marks: [Measurement]) {
   kept = believable(marks)
   by_age = marks.sorted_by(mark => mark.age)
   for subset in 0..1 << marks.size {
     other = by_age.filter(mark => (subset >> (mark.line - 1)) % 2 == 1)
     if other.size == kept.size and is_believable(other) {
-      expect distance_from_typical(kept) <= distance_from_typical(other) + 1e-9
+      expect exact_dates(kept) >= exact_dates(other)
+      if exact_dates(kept) == exact_dates(other) {
+        expect distance_from_typical(kept) <= distance_from_typical(other) + 1e-9
+      }
     }
   }
 }
 
 test "no set of marks that's as large is closer to typical" (strays: Strays) {
   expect_closest_to_typical(near_typical(each(0, 5, 12, 30), strays))
+}
+
+test "exact dates settle a tie first, but never outweigh a larger set" (strays: Strays, picks: u8) {
+  exact = near_typical(each(0, 5, 12, 30), strays)
+  marks = exact.map(mark => if (picks >> mark.line) % 2 == 0 {
+    mark
+  } else {
+    Measurement { ..mark, loose: growth.LooseDate { words: "about then", period: mark.period() } }
+  })
+
+  expect believable(marks).size == believable(exact).size
+  expect_closest_to_typical(marks)
 }
 
 // Drawn marks are seldom close calls, which are what show a wrong weight.

@@ -4,7 +4,7 @@ import unicode
 import ./entries { Entry, Flaw, Mark }
 import ./growth { Child, Measurement }
 import ./screening { Disagreement }
-import ./typical { Age, years }
+import ./typical { Age }
 
 part family_terms
 
@@ -25,8 +25,6 @@ pub type Reason =
   | too_old
   | impossible_height(Age)
   | disagrees(Disagreement)
-
-const longest_life = years(125)
 
 // No mark can have been made after `today`.
 pub fn review(list: [Entry], today: time.Date) -> Family {
@@ -205,7 +203,7 @@ fn measure(line: Int, mark: Mark, births: Births, today: time.Date) -> Measureme
   age = time.days_between(born, mark.date)
   if age < 0 { fail Reason.before_birth(born) }
   if time.days_between(today, mark.date) > 0 { fail Reason.in_the_future }
-  if age > longest_life { fail Reason.too_old }
+  if age > screening.longest_life { fail Reason.too_old }
   if not screening.is_possible(age, mark.height) { fail Reason.impossible_height(age) }
   Measurement { line, age, height: mark.height }
 }

@@ -5,6 +5,13 @@ import ./typical { Age, years }
 
 part proofs/screening
 
+pub const longest_life = years(125)
+
+// Whether a mark could be right by itself.
+pub fn is_within_limits(mark: Measurement) -> Bool {
+  mark.age <= longest_life and is_possible(mark.age, mark.height)
+}
+
 // Wide enough for a premature baby or a very tall teenager. Inches that were taken for centimeters
 // come to 39% of the real height, and the reverse to 254%.
 pub fn is_possible(age: Age, height: Height) -> Bool {
@@ -83,6 +90,12 @@ fn conflict(earlier: Candidate, later: Candidate) -> Conflict? {
   if gain > most_gain(earlier, later) { return :too_fast }
   if gain < least_gain(earlier, later) { return :too_slow }
   none
+}
+
+pub fn can_follow(earlier: Measurement, later: Measurement) -> Bool {
+  claim result == agree(earlier, later)
+
+  conflict(Candidate(earlier), Candidate(later)) is none
 }
 
 spec fn describes(why: Conflict, earlier: Measurement, later: Measurement) -> Bool {

@@ -1,0 +1,97 @@
+import ./growth { LooseDate }
+import ./typical { years }
+
+// Each row is the first and last days of a period, counted from `start`, and millimeters. A mark's
+// line is its position from 1.
+fn marks_from(start: Int, rows: [(Int, Int, Int)]) -> List<Measurement> {
+  List.filled_by(rows.size, at => {
+    (first, last, millimeters) = rows[at]
+    period = Period { first: start + first, last: start + last }
+    loose: LooseDate? = if first < last { LooseDate { words: "then", period } } else { none }
+    Measurement { line: at + 1, age: period.middle(), height: 1_000 * millimeters, loose }
+  })
+}
+
+// The line and the day of each mark that's used.
+fn chosen(start: Int, rows: [(Int, Int, Int)]) -> List<(Int, Int)> {
+  choose(marks_from(start, rows)).map(mark => (mark.line, mark.age - start))
+}
+
+const five = years(5)
+
+test "a mark stays on its middle day if it fits there, and otherwise moves" {
+  expect chosen(five, [(0, 29, 1090)]) == [(1, 14)]
+  expect chosen(five, [(0, 29, 1090), (10, 10, 1095)]) == [(1, 4), (2, 10)]
+  expect chosen(five, [(0, 29, 1090), (0, 0, 1095)]) == [(2, 0)]
+}
+
+test "the days that fit needn't be in a row" {
+  expect chosen(five, [(0, 4, 1090), (2, 2, 1090)]) == [(1, 1), (2, 2)]
+}
+
+test "the first mark in the list gets the only day that's left" {
+  expect chosen(five, [(0, 2, 1080), (0, 2, 1085), (1, 1, 1090)]) == [(1, 0), (3, 1)]
+  expect chosen(five, [(0, 2, 1085), (0, 2, 1080), (1, 1, 1090)]) == [(1, 0), (3, 1)]
+}
+
+test "a repeat is skipped, but the same height in another period isn't" {
+  expect chosen(five, [(0, 30, 1090), (0, 30, 1090)]) == [(1, 15)]
+  expect chosen(five, [(0, 30, 1090), (1, 29, 1090)]).size == 2
+}
+
+test "a mark that's been moved can make room for an earlier line, even an exact one" {
+  rows: List<(Int, Int, Int)> = [(20, 20, 1130), (-1, -1, 1075), (0, 0, 1090), (-19, 19, 1110)]
+  expect chosen(five, rows[..3]) == [(2, -1), (3, 0)]
+  expect chosen(five, rows) == [(2, -1), (3, 0), (4, 10), (1, 20)]
+}
+
+test "a mark that breaks a limit by itself on its middle day may keep to it on another" {
+  // 28 cm is 55% of a typical height at 8 days.
+  expect chosen(0, [(0, 364, 280)]) == [(1, 4)]
+  expect chosen(years(125), [(-4, 360, 1700)]) == [(1, -2)]
+  expect chosen(years(125), [(1, 365, 1700)]).is_empty()
+}
+
+// The second step, word for word, without any of placing.stet.
+fn slow_choice(marks: [Measurement]) -> List<Measurement> {
+  var used = screening.believable(marks.filter(mark => is_fine([mark])))
+  while marks.filter_map(mark => with_one_more(used, mark)).first() is some(more) { used = more }
+  used
+}
+
+fn with_one_more(used: [Measurement], mark: Measurement) -> List<Measurement>? {
+  if used.any(other => other.period() == mark.period() and other.height == mark.height) {
+    return none
+  }
+
+  var ways = List<List<Measurement>>()
+  for age in mark.period().first..=mark.period().last {
+    way = (used + [Measurement { ..mark, age }]).sorted_by(each => each.age)
+    if is_fine(way) { ways.push(way) }
+  }
+
+  ways.get(ways.size.ceil_div(2) - 1)
+}
+
+fn is_fine(marks: [Measurement]) -> Bool {
+  for at, mark in marks {
+    if mark.age > 45_656 or not screening.is_possible(mark.age, mark.height) { return false }
+    if at > 0 and not screening.can_follow(marks[at - 1], mark) { return false }
+  }
+
+  true
+}
+
+// The periods are short and the heights are few, so that marks often compete for a day.
+type Small = Int where 0 <= it <= 7
+type Crowd = List<(Small, Small, Small)> where it.size <= 12
+
+test "the days are those that the rule gives" (crowd: Crowd) {
+  (start, lowest) = each((0, 275), (0, 500), (five, 1050), (years(125) - 9, 1700))
+  (stride, rise) = (each(1, 2, 9), each(4, 12))
+  marks = marks_from(start, crowd.map(((first, length, level)) => {
+    (stride * first, stride * (first + max(length - 1, 0)), lowest + rise * level)
+  }))
+
+  expect choose(marks) == slow_choice(marks)
+}

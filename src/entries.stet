@@ -1,7 +1,7 @@
 // Reads the parent's list. Each line is `name, date, height` or `name, date, born`.
 import time
 import unicode
-import ./dates
+import ./dates { MarkDate }
 import ./heights { Height, Units }
 
 // A line that isn't blank, a comment or the column headings. `line` counts from 1.
@@ -10,13 +10,14 @@ pub data Entry { line: Int, text: Text, content: Content }
 pub type Content = birth(Birth) | mark(Mark) | unreadable(Flaw)
 
 pub data Birth { name: Text, date: time.Date }
-pub data Mark { name: Text, date: time.Date, height: Height }
+pub data Mark { name: Text, date: MarkDate, height: Height }
 
 pub table Flaw | message: Str {
   wrong_shape  | "expected a name, a date and a height, with commas between them"
   no_name      | "there's no name"
   hash_in_name | "a name can't start with #: leave it off, or put a space after it to make a comment"
-  bad_date     | "can't read the date: write a real one, as 2019-03-05 or 5 Mar 2019"
+  bad_birth    | "can't read the date: write a real one, as 2019-03-05 or 5 Mar 2019"
+  bad_date     | "can't read the date: write it as 2019-03-05, 5 Mar 2019, Mar 2019 or age 5"
   bad_height   | "can't read the height: write it as 104.5 cm, 41 1/8 in or 3 ft 5 in"
   bad_feet     | "feet must be a whole number, with under 12 inches after them: write it as 5 ft 4 in"
 }
@@ -85,8 +86,12 @@ fn parse_line(line: Str, units: Units) -> Content {
   if line.starts_with("#") { return :unreadable(:hash_in_name) }
   [name, written_date, value] = cells(line) else return :unreadable(:wrong_shape)
   if name.is_empty() { return :unreadable(:no_name) }
-  date = dates.parse_full(written_date) else return :unreadable(:bad_date)
-  if value.equals_no_case_ascii("born") { return :birth(Birth { name, date }) }
+  if value.equals_no_case_ascii("born") {
+    date = dates.parse_full(written_date) else return :unreadable(:bad_birth)
+    return :birth(Birth { name, date })
+  }
+
+  date = dates.parse(written_date) else return :unreadable(:bad_date)
   height = heights.parse(value, units) catch refusal {
     return match refusal {
       :unreadable => :unreadable(:bad_height)

@@ -5,12 +5,18 @@ const fifth_of_march = time.Date { year: 2019, month: 3, day: 5 }
 test "the ways to write a mark" {
   line = each("Ann,2019-03-05,104.5", " Ann , 5 Mar 2019 , 104.5 cm", "Ann\t5 march 2019\t104.5")
   expect parse_line(line, :cm)
-    == :mark(Mark { name: "Ann", date: fifth_of_march, height: 1_045_000 })
+    == :mark(Mark { name: "Ann", date: :on(fifth_of_march), height: 1_045_000 })
 }
 
 expect parse_line("Ann, 2019-03-05, Born", :cm)
   == :birth(Birth { name: "Ann", date: fifth_of_march })
 
+test "a birth needs a full date" {
+  date = each("Mar 2019", "2019-03", "2019", "age 0", "1st birthday", "5/3/2019")
+  expect parse_line("Ann, {date}, born", :cm) == :unreadable(:bad_birth)
+}
+
+expect parse_line("Ann, Mar 19, smudged", :cm) == :unreadable(:bad_date)
 expect parse_line("Ann, 2019-03-05", :cm) == :unreadable(:wrong_shape)
 expect parse_line("Ann, 2019-03-05, 104,5", :cm) == :unreadable(:wrong_shape)
 expect parse_line(", 2019-03-05, 104", :cm) == :unreadable(:no_name)

@@ -1,8 +1,10 @@
 // Turns the parent's entries into children, and accounts for every entry that isn't used.
 import time
 import unicode
+import ./dates { MarkDate, Period }
 import ./entries { Entry, Flaw, Mark }
-import ./growth { Child, Measurement }
+import ./growth { Child, LooseDate, Measurement }
+import ./placing
 import ./screening { Disagreement }
 import ./typical { Age }
 
@@ -24,7 +26,9 @@ pub type Reason =
   | in_the_future
   | too_old
   | impossible_height(Age)
-  | disagrees(Disagreement)
+  | disagrees(Disagreement)  // for an exact date
+  | repeats(line: Int)       // for a loose one
+  | no_day_fits              // for a loose one
 
 // No mark can have been made after `today`.
 pub fn review(list: [Entry], today: time.Date) -> Family {
@@ -55,15 +59,19 @@ pub fn review(list: [Entry], today: time.Date) -> Family {
   Family { children, set_aside }
 }
 
-// A mark that the report doesn't list is the height of the child with that name on that date.
+// A mark that the report doesn't list is the height of the child with that name, on its date or on
+// a day of its period.
 pub proof fn used_marks_are_matched(entry: Entry, mark: Mark, children: [Child]) {
   require entry.content == :mark(mark), is_used(entry, children)
-  claim find_child(children, mark.name) is some(child)
-    and child.stature_at(mark.date.day_number() - child.born) == :measured(mark.height)
+  claim find_child(children, mark.name) is some(child) and any used in child.marks {
+    mark.date.period(child.born).has(used.age)
+      and child.stature_at(used.age) == :measured(mark.height)
+  }
 
   if find_child(children, mark.name) is some(child) {
-    age = mark.date.day_number() - child.born
-    growth.matches_marks(child, Measurement { line: entry.line, age, height: mark.height })
+    prove every used in child.marks { child.stature_at(used.age) == :measured(used.height) } by {
+      growth.matches_marks(child, used)
+    }
   }
 }
 
@@ -78,8 +86,10 @@ fn is_used(entry: Entry, children: [Child]) -> Bool {
     :birth(birth) => find_child(children, birth.name) is not none
     :mark(mark) => {
       child = find_child(children, mark.name) else return false
-      age = Age.of(mark.date.day_number() - child.born) else return false
-      child.marks.has(Measurement { line: entry.line, age, height: mark.height })
+      period = mark.date.period(child.born)
+      child.marks.any(used => {
+        used.line == entry.line and used.height == mark.height and period.has(used.age)
+      })
     }
   }
 }
@@ -96,9 +106,19 @@ fn why_unused(entry: Entry, births: Births, children: [Child], today: time.Date)
       :no_usable_marks
     }
     :mark(mark) => {
-      measurement = measure(entry.line, mark, births, today) catch reason { return reason }
+      middle = measure(entry.line, mark, births, today) catch reason { return reason }
+      if middle.age > screening.longest_life { return :too_old }
+      if not screening.is_possible(middle.age, middle.height) {
+        return :impossible_height(middle.age)
+      }
+
       child = find_child(children, mark.name) else panic("one possible mark makes a child")
-      :disagrees(screening.disagreement(measurement, child.marks))
+      if middle.loose is none {
+        return :disagrees(screening.disagreement(middle, child.marks))
+      }
+
+      twin = placing.twin_of(middle, child.marks) else return :no_day_fits
+      :repeats(twin.line)
     }
   }
 }
@@ -110,14 +130,14 @@ fn fit_children(list: [Entry], births: Births, today: time.Date) -> List<Child> 
   claim keeps_the_most(list, result, today)
   claim has_nobody_twice(result)
 
-  possible = possible_marks(list, births, today)
+  dated = dated_marks(list, births, today)
   var children = List<Child>()
   for key, given in births.by_name {
     invariant every child in children { is_from(list, child, today) }
     invariant has_nobody_twice(children)
     invariant every child in children { not _rest.has(unicode.name_key(child.name)) }
     invariant every done: Text {
-      every born: Int {
+      every born: time.DayNumber {
         every run: List<Measurement> {
           if not _rest.has(done) and run.size > 0 and offers_run(list, done, born, run, today) {
             any child in children {
@@ -128,7 +148,7 @@ fn fit_children(list: [Entry], births: Births, today: time.Date) -> List<Child> 
       }
     }
 
-    marks = screening.believable(possible.get(key) else continue)
+    marks = placing.choose(dated.get(key) else continue)
     if marks.size > 0 {
       children.push(Child(given[0].name, given[0].date.day_number(), marks))
     }
@@ -137,75 +157,76 @@ fn fit_children(list: [Entry], births: Births, today: time.Date) -> List<Child> 
   children.sorted_by(child => child.born)
 }
 
-// The marks that could be right by themselves, by `unicode.name_key`.
-fn possible_marks(list: [Entry], births: Births, today: time.Date) -> Map<Text, List<Measurement>> {
+// The marks that have a day between birth and today, each on its middle day, by `unicode.name_key`.
+fn dated_marks(list: [Entry], births: Births, today: time.Date) -> Map<Text, List<Measurement>> {
   proved require births.list == list
-  claim every key, _ in result {
-    any born: Int { was_born(list, key, born) }
-  }
+  claim holds_marks_of(result, list, list, today)
 
-  claim every key: Text {
-    every born: Int {
-      every mark: Measurement {
-        if was_born(list, key, born) {
-          offers(list, key, born, mark, today)
-            == (result.get(key) is some(marks) and marks.has(mark))
-        }
-      }
-    }
-  }
-
-  var possible = Map<Text, List<Measurement>>()
+  var dated = Map<Text, List<Measurement>>()
   for at, entry in list {
-    invariant every key, _ in possible {
-      any born: Int { was_born(list, key, born) }
-    }
+    invariant holds_marks_of(dated, list[..at], list, today)
 
-    invariant every key: Text {
-      every born: Int {
+    :mark(mark) = entry.content else continue
+    middle = measure(entry.line, mark, births, today) catch _ { continue }  // See why_unused.
+    dated.get_or_insert(unicode.name_key(mark.name), []).push(middle)
+  }
+
+  dated
+}
+
+// `done` is the start of `list`.
+spec fn holds_marks_of(
+  dated: Map<Text, List<Measurement>>,
+  done: [Entry],
+  list: [Entry],
+  today: time.Date,
+) -> Bool {
+  (every key, _ in dated {
+    any born: time.DayNumber { was_born(list, key, born) }
+  })
+    and every key: Text {
+      every born: time.DayNumber {
         every mark: Measurement {
           if was_born(list, key, born) {
-            offers(list[..at], key, born, mark, today)
-              == (possible.get(key) is some(marks) and marks.has(mark))
+            (offers(done, key, born, mark, today) and is_on_middle_day(mark))
+              == (dated.get(key) is some(marks) and marks.has(mark))
           }
         }
       }
     }
-
-    :mark(mark) = entry.content else continue
-    measurement = measure(entry.line, mark, births, today) catch _ { continue }  // See why_unused.
-    possible.get_or_insert(unicode.name_key(mark.name), []).push(measurement)
-  }
-
-  possible
 }
 
-// Fails if the mark can't be right, whatever the other marks say.
+// Puts a mark on the middle day of its period. Fails if it has no day between birth and today.
 fn measure(line: Int, mark: Mark, births: Births, today: time.Date) -> Measurement {
-  claim if succeeds {
-    result.line == line
-      and result.height == mark.height
-      and was_born(births.list, unicode.name_key(mark.name), mark.date.day_number() - result.age)
-      and could_be_right(result, mark.date.day_number() - result.age, today)
+  claim every born: time.DayNumber {
+    if was_born(births.list, unicode.name_key(mark.name), born) {
+      if succeeds {
+        result.line == line
+          and is_placing_of(mark, born, result, today)
+          and is_on_middle_day(result)
+      } else {
+        every other: Measurement { not is_placing_of(mark, born, other, today) }
+      }
+    }
   }
 
-  claim every other: Measurement {
-    if other.height == mark.height
-        and was_born(births.list, unicode.name_key(mark.name), mark.date.day_number() - other.age)
-        and could_be_right(other, mark.date.day_number() - other.age, today) {
-      succeeds
-    }
+  claim if succeeds {
+    any born: time.DayNumber { was_born(births.list, unicode.name_key(mark.name), born) }
   }
 
   claim if fails Reason(reason) { is_true_of_mark(reason, mark, births.list, today) }
 
   born = births.of(mark.name)
-  age = time.days_between(born, mark.date)
-  if age < 0 { fail Reason.before_birth(born) }
-  if time.days_between(today, mark.date) > 0 { fail Reason.in_the_future }
-  if age > screening.longest_life { fail Reason.too_old }
-  if not screening.is_possible(age, mark.height) { fail Reason.impossible_height(age) }
-  Measurement { line, age, height: mark.height }
+  written = mark.date.period(born.day_number())
+  if written.last < 0 { fail Reason.before_birth(born) }
+  period = Period {
+    first: max(written.first, 0),
+    last: min(written.last, time.days_between(born, today)),
+  }
+
+  if period.first > period.last { fail Reason.in_the_future }
+  loose = mark.date.loose_words().map(words => LooseDate { words, period })
+  Measurement { line, age: period.middle(), height: mark.height, loose }
 }
 
 // The `born` lines of `list`, by `unicode.name_key`.

@@ -29,6 +29,37 @@ test "a mark may be made at the age of 125, and no later" {
     == [(1, :no_usable_marks), (2, :too_old)]
 }
 
+// The day on which a child's only mark is used.
+fn day_for(born: Str, date: Str, height: Int) -> Text {
+  child = family_of("Al, {born}, born\nAl, {date}, {height}").children[0]
+  "{child.date_at(child.marks[0].age)}"
+}
+
+test "days before birth or after today aren't part of a period" {
+  expect day_for("2015-06-21", "2015", 60) == "2015-09-25"
+  expect day_for("2015-06-30", "Jun 2015", 50) == "2015-06-30"
+  expect day_for("2015-06-01", each("2027", "Jan 2027"), 148) == "2027-01-04"
+  expect day_for("2016-01-08", "age 11", 144) == "2027-01-08"
+  expect day_for("2027-01-02", "2027", 50) == "2027-01-05"
+  expect reasons("{ann}Ann, May 2015, 50") is [(3, :before_birth(_))]
+  expect reasons("{ann}Ann, {each("Feb 2027", "age 12", "age 99999", "99999th birthday")}, 148")
+    == [(3, :in_the_future)]
+  expect reasons("Al, 2027-06-01, born\nAl, 2027, 50")
+    == [(1, :no_usable_marks), (2, :in_the_future)]
+}
+
+test "a repeat has the same period, however it's written" {
+  expect reasons("Al, 2015-01-01, born\nAl, age 5, 110\nAl, 2020, 110") == [(3, :repeats(2))]
+  expect reasons("{ann}Ann, 2027, 148\nAnn, Jan 2027, 148") == [(4, :repeats(3))]
+  expect reasons("Al, 2015-06-30, born\nAl, Jun 2015, 50\nAl, 2015-06-30, 50") == [(2, :repeats(3))]
+}
+
+test "a limit that's broken on the middle day is the reason, even for a repeat" {
+  expect reasons("Al, 2015-01-01, born\nAl, age 0, 28\nAl, age 0, 28")
+    == [(3, :impossible_height(182))]
+  expect reasons("Al, 1899-01-02, born\nAl, 2024, 170\nAl, 2024, 170") == [(3, :too_old)]
+}
+
 test "birth dates that can't be used" {
   expect reasons("{ann}Ann, 2015-06-01, born").is_empty()
   expect reasons("{ann}Ann, 2016-06-01, born")

@@ -16,35 +16,65 @@ spec fn was_born(list: [Entry], key: Text, born: Int) -> Bool {
   }
 }
 
-spec fn says_mark(entry: Entry, key: Text, born: Int, mark: Measurement) -> Bool {
+// `mark` is `written` on some day of its period, which isn't before birth or after today. It has
+// the date's words just if that date is loose.
+spec fn is_placing_of(
+  written: Mark,
+  born: time.DayNumber,
+  mark: Measurement,
+  today: time.Date,
+) -> Bool {
+  period = written.date.period(born)
+  mark.height == written.height
+    and mark.period().first == max(period.first, 0)
+    and mark.period().last == min(period.last, today.day_number() - born)
+    and mark.period().first <= mark.age <= mark.period().last
+    and match written.date {
+      :loose(words, _) => mark.loose is some(loose) and loose.words == words
+      :on(_) | :birthday(_) => mark.loose is none
+    }
+}
+
+// There are as many days after it as before it, or one more.
+spec fn is_on_middle_day(mark: Measurement) -> Bool {
+  0 <= (mark.period().last - mark.age) - (mark.age - mark.period().first) <= 1
+}
+
+spec fn says_mark(
+  entry: Entry,
+  key: Text,
+  born: time.DayNumber,
+  mark: Measurement,
+  today: time.Date,
+) -> Bool {
   entry.content is :mark(written)
     and unicode.name_key(written.name) == key
     and mark.line == entry.line
-    and mark.age == written.date.day_number() - born
-    and mark.height == written.height
+    and is_placing_of(written, born, mark, today)
 }
 
-// 45,656 days is 125 years.
-spec fn could_be_right(mark: Measurement, born: Int, today: time.Date) -> Bool {
-  mark.age <= 45_656
-    and born + mark.age <= today.day_number()
-    and screening.is_near_typical(mark.age, mark.height)
-}
-
-spec fn offers(list: [Entry], key: Text, born: Int, mark: Measurement, today: time.Date) -> Bool {
-  could_be_right(mark, born, today) and any entry in list { says_mark(entry, key, born, mark) }
+spec fn offers(
+  list: [Entry],
+  key: Text,
+  born: time.DayNumber,
+  mark: Measurement,
+  today: time.Date,
+) -> Bool {
+  any entry in list { says_mark(entry, key, born, mark, today) }
 }
 
 // Some of the list's marks for one child, each of which could be right and agrees with the next.
 spec fn offers_run(
   list: [Entry],
   key: Text,
-  born: Int,
+  born: time.DayNumber,
   run: [Measurement],
   today: time.Date,
 ) -> Bool {
   was_born(list, key, born)
-    and (every mark in run { offers(list, key, born, mark, today) })
+    and (every mark in run {
+      screening.could_be_right(mark) and offers(list, key, born, mark, today)
+    })
     and every at in 1..run.size { screening.agree(run[at - 1], run[at]) }
 }
 
@@ -52,11 +82,14 @@ spec fn is_from(list: [Entry], child: Child, today: time.Date) -> Bool {
   offers_run(list, unicode.name_key(child.name), child.born, child.marks, today)
 }
 
+// No larger set of a child's marks keeps to the limits, with each on its middle day.
 spec fn keeps_the_most(list: [Entry], children: [Child], today: time.Date) -> Bool {
   every key: Text {
-    every born: Int {
+    every born: time.DayNumber {
       every run: List<Measurement> {
-        if run.size > 0 and offers_run(list, key, born, run, today) {
+        if run.size > 0
+            and offers_run(list, key, born, run, today)
+            and (every mark in run { is_on_middle_day(mark) }) {
           any child in children {
             unicode.name_key(child.name) == key and child.marks.size >= run.size
           }
@@ -88,13 +121,12 @@ spec fn is_true_reason(
     } else {
       is_true_of_name(reason, unicode.name_key(birth.name), list)
     }
-    :mark(written) => if reason is :disagrees(found) {
-      any child in children {
-        says_mark(entry, unicode.name_key(child.name), child.born, found.mark)
+    :mark(written) => match reason {
+      :disagrees(found) => found.mark.loose is none and any child in children {
+        says_mark(entry, unicode.name_key(child.name), child.born, found.mark, today)
           and screening.is_true_of(found, child.marks)
       }
-    } else {
-      is_true_of_mark(reason, written, list, today)
+      else => is_true_of_mark(reason, written, list, today)
     }
   }
 }
@@ -105,14 +137,30 @@ spec fn is_absent(name: Text, children: [Child]) -> Bool {
 
 spec fn is_true_of_mark(reason: Reason, written: Mark, list: [Entry], today: time.Date) -> Bool {
   key = unicode.name_key(written.name)
-  day = written.date.day_number()
   match reason {
-    :before_birth(born) => was_born(list, key, born.day_number()) and day < born.day_number()
-    :in_the_future => day > today.day_number()
-    :too_old => any born: Int { was_born(list, key, born) and day - born > 45_656 }
-    :impossible_height(age) =>
-      was_born(list, key, day - age) and not screening.is_near_typical(age, written.height)
+    :before_birth(born) =>
+      was_born(list, key, born.day_number()) and written.date.period(born.day_number()).last < 0
+    :in_the_future => any born: time.DayNumber {
+      period = written.date.period(born)
+      was_born(list, key, born)
+        and every age in max(period.first, 0)..=period.last { born + age > today.day_number() }
+    }
+    :too_old => any middle: Measurement {
+      is_middle_of(written, middle, list, today) and middle.age > 45_656
+    }
+    :impossible_height(age) => any middle: Measurement {
+      is_middle_of(written, middle, list, today)
+        and middle.age == age
+        and not screening.is_near_typical(age, written.height)
+    }
     else => is_true_of_name(reason, key, list)
+  }
+}
+
+spec fn is_middle_of(written: Mark, mark: Measurement, list: [Entry], today: time.Date) -> Bool {
+  is_on_middle_day(mark) and any born: time.DayNumber {
+    was_born(list, unicode.name_key(written.name), born)
+      and is_placing_of(written, born, mark, today)
   }
 }
 

@@ -1,7 +1,7 @@
 // Tells the parent which marks were used, and which to check against the doorframe.
 import printf
 import ./family { Family, Reason, SetAside }
-import ./growth { Child }
+import ./growth { Child, Measurement }
 import ./heights { Units }
 import ./screening { Disagreement }
 import ./typical
@@ -18,6 +18,7 @@ pub fn write(household: Family, units: Units) -> Text {
 fn overview(household: Family) -> Text {
   var lines = household.children.map(child => summary(child))
   if lines.size > 0 { lines.push("") }
+  lines.append(chosen_days(household.children))
 
   count = household.set_aside.size
   lines.push(match count {
@@ -36,16 +37,34 @@ fn notice(listed: SetAside, household: Family, units: Units) -> Text {
       + "{suggestion(listed, household, units)}\n"
   )
 
-  words = printf.replace_control_chars(listed.entry.text.replace("\t", "  "))
+  words = printf.replace_control_chars(without_tabs(listed.entry.text))
   reason = printf.replace_control_chars(explain(listed.reason, units))
   "  line {listed.entry.line}: {words}\n    {reason}{suggestion(listed, household, units)}\n"
 }
 
+fn without_tabs(text: Str) -> Text { text.replace("\t", "  ") }
+
 fn summary(child: Child) -> Text {
-  first = child.date_at(child.marks[0].age)
-  last = child.date_at(child.last_mark().age)
-  period = if first == last { "on {first}" } else { "from {first} to {last}" }
+  first = day_of(child, child.marks[0])
+  last = day_of(child, child.last_mark())
+  period = if child.marks.size == 1 { "on {first}" } else { "from {first} to {last}" }
   "{child.name}: used {child.marks.size.with_noun("mark", "marks")}, {period}"
+}
+
+fn day_of(child: Child, mark: Measurement) -> Text {
+  "{if mark.loose is none { "" } else { "about " }}{child.date_at(mark.age)}"
+}
+
+// The lines about the loose marks that are used, if there are any.
+fn chosen_days(children: [Child]) -> List<Text> {
+  choices = children.flat_map(child => child.marks.filter_map(mark => {
+    words = without_tabs((try mark.loose).words)
+    (mark.line, "  line {mark.line}: {words}, taken as {child.date_at(mark.age)}")
+  }))
+
+  if choices.is_empty() { return [] }
+  heading = "Chose a day for {choices.size.with_noun("mark", "marks")}:"
+  [heading] + choices.sorted_by(choice => choice.0).map(choice => choice.1) + [""]
 }
 
 fn explain(reason: Reason, units: Units) -> Text {
@@ -65,13 +84,21 @@ fn explain(reason: Reason, units: Units) -> Text {
       "too far from the usual {usual} at that age: check the units and the year"
     }
     :disagrees(found) => explain_disagreement(found, units)
+    :repeats(line) => "repeats line {line}"
+    :no_day_fits => "no day in that period fits the other marks"
   }
 }
 
 fn explain_disagreement(found: Disagreement, units: Units) -> Text {
-  days = found.mark.age - found.kept.age
   other = "line {found.kept.line}"
   height = heights.show(found.kept.height, units)
+
+  // A count of days would pass off the day that we chose as the parent's.
+  if found.kept.loose is some(loose) {
+    return "doesn't fit {other}, which says {height} for {without_tabs(loose.words)}"
+  }
+
+  days = found.mark.age - found.kept.age
   gap = "{days.abs().with_noun("day", "days")} {if days > 0 { "earlier" } else { "later" }}"
   match found.conflict {
     :repeated => "repeats {other}"
@@ -82,11 +109,12 @@ fn explain_disagreement(found: Disagreement, units: Units) -> Text {
   }
 }
 
-// Only a height between two accepted marks is offered as a correction.
+// Only a height between two accepted marks is offered as a correction, and only for an exact date.
 fn suggestion(listed: SetAside, household: Family, units: Units) -> Text {
   if listed.reason is :disagrees(Disagreement { conflict: :repeated | :same_day, .. }) { return "" }
   :mark(mark) = listed.entry.content else return ""
+  if mark.date is :loose(_, _) { return "" }
   child = family.find_child(household.children, mark.name) else return ""
-  :measured(height) = child.stature_at(mark.date.day_number() - child.born) else return ""
+  :measured(height) = child.stature_at(mark.date.period(child.born).first) else return ""
   " (the other marks suggest {heights.show(height, units)})"
 }

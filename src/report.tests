@@ -71,6 +71,40 @@ test "a line that lacks a comma isn't quoted with one" {
   expect not write(family_of("Ann\t2023-06-01, 128"), :cm).contains("Ann, 2023-06-01, 128")
 }
 
+test "chosen days are in the order of the list, whoever's they are" {
+  list = "Ben, 2017-06-01, born\nBen, AGE\t3, 99\n{ann}\nAnn, 2019, 103\nBen, 2018-06, 75"
+  expect write(family_of(list), :cm).lines().map(line => copy line) == [
+    "Ann: used 4 marks, from about 2019-07-02 to 2022-06-01",
+    "Ben: used 2 marks, from about 2018-06-15 to about 2020-11-30",
+    "",
+    "Chose a day for 3 marks:",
+    "  line 2: AGE  3, taken as 2020-11-30",
+    "  line 7: 2019, taken as 2019-07-02",
+    "  line 8: 2018-06, taken as 2018-06-15",
+    "",
+    "Nothing was set aside.",
+  ]
+}
+
+// The last line of the report when these lines are added to Ann's.
+fn last_reason(lines: Str) -> Text {
+  (write(family_of("{ann}\n{lines}"), :cm).lines().last() else panic("there's a report")).trim()
+}
+
+test "only an exact date gets a suggested height" {
+  usual = "too far from the usual 115.4 cm at that age: check the units and the year"
+  expect last_reason("Ann, 6th birthday, 45") == "{usual} (the other marks suggest 116.0 cm)"
+  expect last_reason("Ann, Jun 2021, 45").ends_with("check the units and the year")
+  expect last_reason("Ann, Jun 2021, 140") == "no day in that period fits the other marks"
+}
+
+test "an exact mark that doesn't fit a loose one keeps any suggestion" {
+  expect last_reason("Ann, Jul 2021, 116\nAnn, Aug 2021, 116\nAnn, 2021-08-01, 121")
+    == "doesn't fit line 5, which says 116.0 cm for Jul 2021 (the other marks suggest 116.0 cm)"
+  expect last_reason("Ann, Jul 2021, 116\nAnn, Aug 2021, 116\nAnn, 2021-07-16, 121")
+    == "doesn't fit line 5, which says 116.0 cm for Jul 2021"
+}
+
 // The rest of this file checks each sentence of the report against the list that it's about.
 
 // A line of a list, which is a `born` line if it has no height. Heights are in micrometers.

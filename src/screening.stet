@@ -9,6 +9,8 @@ pub const longest_life = years(125)
 
 // Whether a mark could be right by itself.
 pub fn is_within_limits(mark: Measurement) -> Bool {
+  claim result == could_be_right(mark)
+
   mark.age <= longest_life and is_possible(mark.age, mark.height)
 }
 
@@ -24,6 +26,11 @@ pub fn is_possible(age: Age, height: Height) -> Bool {
 // no constants with the code, so that a slip in one is caught by the other.
 pub spec fn is_near_typical(age: Age, height: Height) -> Bool {
   not (20 * height < 11 * typical.height(age) or 20 * height > 29 * typical.height(age))
+}
+
+// 45,656 days is 125 years.
+pub spec fn could_be_right(mark: Measurement) -> Bool {
+  mark.age <= 45_656 and is_near_typical(mark.age, mark.height)
 }
 
 // Whether a child could have grown from one mark to the other.
@@ -237,7 +244,7 @@ pub spec fn is_true_of(found: Disagreement, kept: [Measurement]) -> Bool {
       or describes(found.conflict, found.mark, found.kept))
 }
 
-// Explains why `believable` left `mark` out of `kept`.
+// Explains why a mark with an exact date was left out of `kept`.
 pub fn disagreement(mark: Measurement, kept: [Measurement]) -> Disagreement {
   claim result.mark == mark and is_true_of(result, kept)
 
@@ -251,5 +258,5 @@ pub fn disagreement(mark: Measurement, kept: [Measurement]) -> Disagreement {
     return Disagreement { mark, conflict: why, kept: after }
   }
 
-  panic("a mark that agreed with both of its neighbors would have made the run longer")
+  panic("a mark that agreed with both of its neighbors would have been used")
 }

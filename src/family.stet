@@ -4,11 +4,11 @@ import unicode
 import ./dates { MarkDate, Period }
 import ./entries { Entry, Flaw, Mark }
 import ./growth { Child, LooseDate, Measurement }
-import ./placing
+import ./placing { is_on_middle_day }
 import ./screening { Disagreement }
 import ./typical { Age }
 
-part family_terms
+part family_terms, proofs/family
 
 pub data Family {
   children: List<Child>,      // eldest first
@@ -36,9 +36,10 @@ pub fn review(list: [Entry], today: time.Date) -> Family {
     is_used(entry, result.children) != result.set_aside.any(listed => listed.entry == entry)
   }
 
-  // Each child's birth date and marks are the list's, and as many marks are used as can be.
+  // Each child's birth date and marks are the list's, with each mark on a day of its period, and
+  // no mark is left out that there's room for.
   claim every child in result.children { is_from(list, child, today) }
-  claim keeps_the_most(list, result.children, today)
+  claim every key: Text { is_not_missed(list, key, result.children, today) }
   claim has_nobody_twice(result.children)
 
   // The reason that's given for setting a line aside is true.
@@ -95,6 +96,7 @@ fn is_used(entry: Entry, children: [Child]) -> Bool {
 }
 
 fn why_unused(entry: Entry, births: Births, children: [Child], today: time.Date) -> Reason {
+  proved require births.list.has(entry)
   proved require if entry.content is :birth(birth) { is_absent(birth.name, children) }
   proved require every child in children { is_from(births.list, child, today) }
   claim is_true_reason(result, entry, births.list, children, today)
@@ -117,8 +119,9 @@ fn why_unused(entry: Entry, births: Births, children: [Child], today: time.Date)
         return :disagrees(screening.disagreement(middle, child.marks))
       }
 
-      twin = placing.twin_of(middle, child.marks) else return :no_day_fits
-      :repeats(twin.line)
+      if placing.twin_of(middle, child.marks) is some(twin) { return :repeats(twin.line) }
+      proof fits_on_no_day(births.list, entry, mark, middle, child, today)
+      :no_day_fits
     }
   }
 }
@@ -127,7 +130,7 @@ fn why_unused(entry: Entry, births: Births, children: [Child], today: time.Date)
 fn fit_children(list: [Entry], births: Births, today: time.Date) -> List<Child> {
   proved require births.list == list
   claim every child in result { is_from(list, child, today) }
-  claim keeps_the_most(list, result, today)
+  claim every key: Text { is_not_missed(list, key, result, today) }
   claim has_nobody_twice(result)
 
   dated = dated_marks(list, births, today)
@@ -137,18 +140,22 @@ fn fit_children(list: [Entry], births: Births, today: time.Date) -> List<Child> 
     invariant has_nobody_twice(children)
     invariant every child in children { not _rest.has(unicode.name_key(child.name)) }
     invariant every done: Text {
-      every born: time.DayNumber {
-        every run: List<Measurement> {
-          if not _rest.has(done) and run.size > 0 and offers_run(list, done, born, run, today) {
-            any child in children {
-              unicode.name_key(child.name) == done and child.marks.size >= run.size
-            }
-          }
-        }
-      }
+      if not _rest.has(done) { is_not_missed(list, done, children, today) }
     }
 
-    marks = placing.choose(dated.get(key) else continue)
+    spec born = given[0].date.day_number()
+    prove every other: time.DayNumber {
+      if was_born(list, key, other) { other == born }
+    }
+
+    middles = dated.get(key) else {
+      proof choice_is_right(list, key, born, [], [], today)
+      continue
+    }
+
+    prove was_born(list, key, born) and are_middles_of(list, key, born, middles, today)
+    marks = placing.choose(middles)
+    proof choice_is_right(list, key, born, middles, marks, today)
     if marks.size > 0 {
       children.push(Child(given[0].name, given[0].date.day_number(), marks))
     }
@@ -172,28 +179,6 @@ fn dated_marks(list: [Entry], births: Births, today: time.Date) -> Map<Text, Lis
   }
 
   dated
-}
-
-// `done` is the start of `list`.
-spec fn holds_marks_of(
-  dated: Map<Text, List<Measurement>>,
-  done: [Entry],
-  list: [Entry],
-  today: time.Date,
-) -> Bool {
-  (every key, _ in dated {
-    any born: time.DayNumber { was_born(list, key, born) }
-  })
-    and every key: Text {
-      every born: time.DayNumber {
-        every mark: Measurement {
-          if was_born(list, key, born) {
-            (offers(done, key, born, mark, today) and is_on_middle_day(mark))
-              == (dated.get(key) is some(marks) and marks.has(mark))
-          }
-        }
-      }
-    }
 }
 
 // Puts a mark on the middle day of its period. Fails if it has no day between birth and today.

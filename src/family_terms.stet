@@ -35,11 +35,6 @@ spec fn is_placing_of(
     }
 }
 
-// There are as many days after it as before it, or one more.
-spec fn is_on_middle_day(mark: Measurement) -> Bool {
-  0 <= (mark.period().last - mark.age) - (mark.age - mark.period().first) <= 1
-}
-
 spec fn says_mark(
   entry: Entry,
   key: Text,
@@ -78,23 +73,65 @@ spec fn offers_run(
     and every at in 1..run.size { screening.agree(run[at - 1], run[at]) }
 }
 
+// The child's birth date and marks are the list's, and there's no room for more of its marks.
 spec fn is_from(list: [Entry], child: Child, today: time.Date) -> Bool {
   offers_run(list, unicode.name_key(child.name), child.born, child.marks, today)
+    and placing.has_no_twins(child.marks)
+    and uses_enough(list, unicode.name_key(child.name), child.born, child.marks, today)
 }
 
 // No larger set of a child's marks keeps to the limits, with each on its middle day.
-spec fn keeps_the_most(list: [Entry], children: [Child], today: time.Date) -> Bool {
-  every key: Text {
-    every born: time.DayNumber {
-      every run: List<Measurement> {
-        if run.size > 0
-            and offers_run(list, key, born, run, today)
-            and (every mark in run { is_on_middle_day(mark) }) {
-          any child in children {
-            unicode.name_key(child.name) == key and child.marks.size >= run.size
-          }
-        }
-      }
+spec fn is_largest(
+  list: [Entry],
+  key: Text,
+  born: time.DayNumber,
+  used: [Measurement],
+  today: time.Date,
+) -> Bool {
+  opaque
+
+  every run: List<Measurement> {
+    if offers_run(list, key, born, run, today) and (every mark in run { is_on_middle_day(mark) }) {
+      run.size <= used.size
+    }
+  }
+}
+
+// Take any of a child's marks, on any day of its period. Either a mark with that period and height
+// is used, or it doesn't fit beside those that are.
+spec fn leaves_out_none_that_fit(
+  list: [Entry],
+  key: Text,
+  born: time.DayNumber,
+  used: [Measurement],
+  today: time.Date,
+) -> Bool {
+  opaque
+
+  every mark: Measurement {
+    if offers(list, key, born, mark, today) {
+      placing.has_twin(mark, used) or not placing.would_fit(mark, used)
+    }
+  }
+}
+
+spec fn uses_enough(
+  list: [Entry],
+  key: Text,
+  born: time.DayNumber,
+  used: [Measurement],
+  today: time.Date,
+) -> Bool {
+  is_largest(list, key, born, used, today)
+    and leaves_out_none_that_fit(list, key, born, used, today)
+}
+
+// A name has no child only if none of its marks could be used.
+spec fn is_not_missed(list: [Entry], key: Text, children: [Child], today: time.Date) -> Bool {
+  every born: time.DayNumber {
+    if was_born(list, key, born) {
+      uses_enough(list, key, born, [], today)
+        or any child in children { unicode.name_key(child.name) == key }
     }
   }
 }
@@ -125,6 +162,19 @@ spec fn is_true_reason(
       :disagrees(found) => found.mark.loose is none and any child in children {
         says_mark(entry, unicode.name_key(child.name), child.born, found.mark, today)
           and screening.is_true_of(found, child.marks)
+      }
+      :repeats(line) => any child in children {
+        any mark: Measurement {
+          says_mark(entry, unicode.name_key(child.name), child.born, mark, today)
+            and any twin in child.marks { twin.line == line and placing.are_twins(mark, twin) }
+        }
+      }
+      :no_day_fits => any child in children {
+        unicode.name_key(child.name) == unicode.name_key(written.name) and every mark: Measurement {
+          if is_placing_of(written, child.born, mark, today) {
+            not placing.would_fit(mark, child.marks)
+          }
+        }
       }
       else => is_true_of_mark(reason, written, list, today)
     }

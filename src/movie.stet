@@ -208,7 +208,7 @@ fn Movie.ticker(self, caption_on: fn(Int) -> Text) -> List<Html> {
   spans.map((text, times) => @reel.during(times, "<text>{text}</text>"))
 }
 
-// The title, the key to guesses, and the date or the age that the movie has reached.
+// The title, the key, and the date or the age that the movie has reached.
 fn Movie.heading(self) -> Html {
   is_by_date = @schedule.timeline.alignment is :date
   title = if is_by_date { "Growing up by the doorframe" } else { "Everyone at the same age" }
@@ -232,13 +232,26 @@ fn Movie.heading(self) -> Html {
   )
   """
     <text x='24' y='44' font-size='26' font-family='Georgia, DejaVu Serif, serif'>{title}</text>
-    <circle cx='32' cy='67' r='7' fill='#f3eee6' stroke='#6d5c42' stroke-dasharray='4 3'/>
-    <text x='47' y='72' font-size='13' fill='#6d5c42'>A pale, dashed figure is a guess, from before their first mark or after their last.</text>
+    {@key()}
     <g id='clock' text-anchor='end'>
     <g transform='translate({@stage.width - 24.0} 48)' font-size='34' font-weight='bold'>{years}</g>
     <g transform='translate({@stage.width - 24.0} 73)' font-size='16' fill='#6d5c42'>{months}</g>
     </g>
     {bar}
+    """
+}
+
+// It explains guesses, and dotted lines if there are any.
+fn Movie.key(self) -> Html {
+  guesses: Html = """
+    <circle cx='32' cy='67' r='7' fill='#f3eee6' stroke='#6d5c42' stroke-dasharray='4 3'/>
+    <text x='47' y='72' font-size='13' fill='#6d5c42'>A pale, dashed figure is a guess, from before their first mark or after their last.</text>
+    """
+  if @children.all(child => child.marks.all(mark => mark.loose is none)) { return guesses }
+  """
+    <g transform='translate(0 -5)'>{guesses}</g>
+    <g stroke='#6d5c42'>{pencil.dotted_line(25.0, 80.0, 15)}</g>
+    <text x='47' y='84' font-size='13' fill='#6d5c42'>A dotted line is a mark with only a month, a year or an age, so its day is an estimate.</text>
     """
 }
 

@@ -156,6 +156,43 @@ test "a pencil mark has a label if there's room, and always a tooltip" {
   expect screen.tooltip("mark-11") == "Ann, 2015-02-01, 108.5 cm"
 }
 
+test "a loose mark is dotted, with a ~ in its label and the parent's words in its tooltip" {
+  (alignment, labels) =
+    each((Alignment.date, "~Jul '17, Jan '19, ~Aug '20"), (Alignment.age, "~7.5 y, 9.0 y, ~10.6 y"))
+  list = "{siblings}\nAnn, Age 7, 122\nAnn, 9th birthday, 131\nAnn, august 2020, 139"
+  movie = Movie(family_of(list).children, alignment, :cm)
+  screen = play(movie)
+  lines = [11, 12, 13]
+  expect lines.map(line => screen.is_dotted(line)) == [true, false, true]
+  expect lines.flat_map(line => screen.words("mark-{line}", movie.reel.length)).join(", ") == labels
+  expect lines.map(line => screen.tooltip("mark-{line}"))
+    == ["Ann, Age 7, 122.0 cm", "Ann, 2019-01-01, 131.0 cm", "Ann, august 2020, 139.0 cm"]
+}
+
+test "the key explains dotted lines just if one is drawn" {
+  (line, is_drawn) =
+    each(("Ben, age 7½, 127", true), ("Ben, age 7½, 170", false), ("Ben, 7th birthday, 123", false))
+  screen = play(Movie(family_of("{siblings}\n{line}").children, each(Alignment.all), :cm))
+  expect screen.words("movie", 0s).any(text => text.starts_with("A dotted line")) == is_drawn
+  expect screen.words("movie", 0s).any(text => text.starts_with("A pale, dashed figure"))
+}
+
+// All that moves in a movie: its figures, their labels and its banners.
+fn action(list: Str, alignment: Alignment) -> Text {
+  (_, rest) = draw(family_of(list).children, alignment, :cm).cut_text("<g id='person-0'")
+  rest else panic("there's a child")
+}
+
+test "a loose mark counts as made on its chosen day, for heights, guesses and pauses" {
+  loose = siblings.replace("2011-01-01", "12 months").replace("2024-12-01", "2024")
+  exact = siblings.replace("2011-01-01", "2011-01-16").replace("2024-12-01", "2024-07-01")
+  alignment = each(Alignment.all)
+  expect action(loose, alignment) == action(exact, alignment)
+  expect action(loose, alignment).contains("Ben overtakes Ann")
+  check_heights(loose, alignment)
+  check_guesses(loose, alignment)
+}
+
 test "overtakings on one day are announced in turn" {
   parents =
     "Mum, 1980-01-01, born\nMum, 2020-01-01, 130\nDad, 1980-01-01, born\nDad, 2020-01-01, 130"

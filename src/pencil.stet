@@ -42,6 +42,7 @@ fn Column.name(self) -> Html {
 }
 
 // The label goes under the line, unless the mark before is in the way. The tooltip has it all.
+// A loose mark's day is only our choice, so it mustn't look like one that the parent wrote.
 fn Column.tick(self, index: Size, schedule: Schedule) -> Html {
   mark = @child.marks[index]
   (x, y) = (@stage.column_x(@place), @stage.y(mark.height))
@@ -52,16 +53,31 @@ fn Column.tick(self, index: Size, schedule: Schedule) -> Html {
     :age => "{(F64(mark.age) / 365.25).to_fixed(1)} y"
   }
 
+  about = if mark.loose is none { "" } else { "~" }
   label: Html = if has_room {
-    "<text x='{x}' y='{y + 8.0}' stroke='none'>{words}</text>"
+    "<text x='{x}' y='{y + 8.0}' stroke='none'>{about}{words}</text>"
   } else {
     ""
   }
 
+  (written, line) = if mark.loose is some(loose) {
+    (loose.words, dotted_line(x - 15.0, y, 30))
+  } else {
+    (date.text(), solid_line(x - 15.0, y, 30))
+  }
+
   """
-    <title>{@child.name}, {date.text()}, {heights.show(mark.height, @units)}</title>
-    <path d='M{x - 15.0} {y}h30' stroke-width='1.4' stroke-linecap='round'/>{label}
+    <title>{@child.name}, {written}, {heights.show(mark.height, @units)}</title>
+    {line}{label}
     """
+}
+
+fn solid_line(left: F64, y: F64, length: Int) -> Html {
+  "<path d='M{left} {y}h{length}' stroke-width='1.4' stroke-linecap='round'/>"
+}
+
+pub fn dotted_line(left: F64, y: F64, length: Int) -> Html {
+  "<path d='M{left} {y}h{length}' stroke-width='1.8' stroke-linecap='round' stroke-dasharray='0.1 3.6'/>"
 }
 
 // A pencil at the mark, and a level line from there to the top of the child's head.

@@ -1,25 +1,48 @@
 // Chooses which of one child's marks to use, and the day for each.
 import ./dates { Period }
 import ./growth { Measurement }
-import ./screening
+import ./screening { agree, could_be_right }
 import ./typical { Age }
+
+part placing_terms, proofs/placing
 
 // `marks` are in the order of the list, each on the middle day of its period.
 pub fn choose(marks: [Measurement]) -> List<Measurement> {
-  var used = screening.believable(marks.filter(mark => screening.is_within_limits(mark)))
+  proved require every mark in marks { is_move_of(mark, mark) and is_on_middle_day(mark) }
+  claim is_choice_from(marks, result) and uses_enough(marks, result)
+
+  possible = marks.filter(mark => screening.is_within_limits(mark))
+  var used = screening.believable(possible)
+  spec screened = used.size
+  prove every other: List<Measurement> {
+    if screening.is_run_of(other, marks) and (every mark in other { could_be_right(mark) }) {
+      screening.is_run_of(other, possible)
+    }
+  }
 
   // Each step is allowed some error, so one more mark can make room for another that didn't fit.
   // That only happens in the gap that it went into, and trying all the others again would be slow.
   var is_settled = List.filled(marks.size, false)
   while is_settled.find(false) is some(next) {
+    invariant is_settled.size == marks.size and used.size >= screened
+    invariant is_choice_from(marks, used)
+    invariant every at, mark in marks {
+      if is_settled[at] { has_no_place(mark, used) }
+    }
+
     is_settled[next] = true
     placed = place(marks[next], used) else continue
     gap = gap_at(placed.age, used)
-    for at, mark in marks {
-      if may_go_in(mark, gap, used) { is_settled[at] = false }
-    }
-
+    is_settled =
+      List.filled_by(marks.size, at => is_settled[at] and not may_go_in(marks[at], gap, used))
+    spec before = used
     used.insert(gap, placed)
+    proof stays_a_choice(marks, before, gap, used[gap], used)
+    prove every at, mark in marks {
+      if is_settled[at] { has_no_place(mark, used) }
+    } by {
+      other_gaps_stay(mark, before, gap, used[gap], used)
+    }
   }
 
   used
@@ -27,13 +50,37 @@ pub fn choose(marks: [Measurement]) -> List<Measurement> {
 
 // The used mark with the same period and height, which may be that mark itself.
 pub fn twin_of(mark: Measurement, used: [Measurement]) -> read Measurement? {
+  claim if result is some(twin) {
+    used.has(twin) and are_twins(mark, twin)
+  } else {
+    not has_twin(mark, used)
+  }
+
   used.first_where(other => other.height == mark.height and other.period() == mark.period())
 }
 
 // Moves a mark to the middle one of the days on which it fits. They needn't be in a row.
 fn place(mark: Measurement, used: [Measurement]) -> Measurement? {
+  proved require growth.is_in_order(used)
+  claim if result is some(placed) {
+    is_move_of(placed, mark) and would_fit(placed, used) and not has_twin(mark, used)
+  } else {
+    has_no_place(mark, used)
+  }
+
   var moved = mark, ages = List<Age>()
-  for age in mark.period().first..=mark.period().last {
+  for age in mark.period().first..mark.period().last + 1 {
+    invariant moved == Measurement { ..mark, age: moved.age }
+    invariant every day in ages {
+      mark.period().has(day) and would_fit(Measurement { ..mark, age: day }, used)
+    }
+
+    invariant every other: Measurement {
+      if ages.is_empty() and is_move_of(other, mark) and other.age < age {
+        not would_fit(other, used)
+      }
+    }
+
     moved.age = age
     if fits(moved, used) { ages.push(age) }
   }
@@ -43,7 +90,11 @@ fn place(mark: Measurement, used: [Measurement]) -> Measurement? {
 }
 
 fn fits(mark: Measurement, used: [Measurement]) -> Bool {
+  proved require growth.is_in_order(used) and is_move_of(mark, mark)
+  claim result == would_fit(mark, used)
+
   gap = gap_at(mark.age, used)
+  prove would_fit(mark, used) == (could_be_right(mark) and fits_in(mark, gap, used))
   may_go_in(mark, gap, used)
     and screening.is_within_limits(mark)
     and (gap == 0 or screening.can_follow(used[gap - 1], mark))

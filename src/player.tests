@@ -136,6 +136,16 @@ pub fn Player.words(self, id: Str, at: Duration) -> List<Text> {
 
 pub fn Player.tooltip(self, id: Str) -> Text { @nodes[@all_inside(id, "title")[0]].text }
 
+// Whether a pencil mark is a row of dots with clear gaps between them, and not a solid line.
+pub fn Player.is_dotted(self, line: Int) -> Bool {
+  path = @all_inside("mark-{line}", "path")[0]
+  dashes = numbers_in(@style(path, "stroke-dasharray", 0s) else return false)
+  width = number(@style(path, "stroke-width", 0s) else "1")
+  expect @style(path, "stroke-linecap", 0s) == "round"
+  expect dashes.size == 2 and dashes[0] < width and dashes[1] >= 1.5 * width
+  true
+}
+
 // A sketch is pale, with a dashed outline that's dark enough to see. Anything between is unclear.
 pub type Finish = solid | sketched | unclear
 

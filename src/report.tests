@@ -105,7 +105,82 @@ test "an exact mark that doesn't fit a loose one keeps any suggestion" {
     == "doesn't fit line 5, which says 116.0 cm for Jul 2021"
 }
 
-// The rest of this file checks each sentence of the report against the list that it's about.
+// Ann's dates around her fifth birthday, each with the first and last days that it stands for.
+const periods: List<(Str, Str, Str)> = [
+  ("2020", "2020-01-01", "2020-12-31"),
+  ("age 4½", "2019-12-01", "2020-05-31"),
+  ("age 5", "2020-06-01", "2021-05-31"),
+  ("May 2020", "2020-05-01", "2020-05-31"),
+  ("2020-06", "2020-06-01", "2020-06-30"),
+  ("60 months", "2020-06-01", "2020-06-30"),
+  ("5th birthday", "2020-06-01", "2020-06-01"),
+  ("2020-06-15", "2020-06-15", "2020-06-15"),
+  ("2020-07-01", "2020-07-01", "2020-07-01"),
+]
+
+type PeriodIndex = Int where 0 <= it < periods.size
+type Level = Int where 0 <= it <= 7
+type Picks = List<(PeriodIndex, Level)> where 1 <= it.size <= 10
+
+fn date_in(text: Str) -> time.Date { time.Date.parse(text) else panic("{text} isn't a date") }
+
+// Whether a list whose dates are all exact loses none of its marks.
+fn keeps_all(marks: [(time.Date, Int)]) -> Bool {
+  lines = marks.map(((date, height)) => "\nAnn, {date}, {height}")
+  family_of("Ann, 2015-06-01, born{lines.join("")}").set_aside.is_empty()
+}
+
+test "a chosen day is in its period and called one, and no mark that would fit is lost" (
+  picks: Picks,
+) {
+  set_time_limit(120s)
+  lines = picks.map(((at, level)) => "Ann, {periods[at].0}, {106 + level}")
+  printed = write(family_of("{lines.join("\n")}\nAnn, 2015-06-01, born"), :cm)
+  var used = List<(time.Date, Int)>(), shown = List<Text>(), left_out = List<Size>()
+  for index, (at, level) in picks {
+    (words, first, last) = periods[at]
+    if printed.contains("  line {index + 1}: {lines[index]}\n") {
+      left_out.push(index)
+    } else if printed.cut_text("  line {index + 1}: {words}, taken as ").1 is some(rest) {
+      expect first < last and first <= rest[..10] <= last
+      used.push((date_in(rest[..10]), 106 + level))
+      shown.push("about {rest[..10]}")
+    } else {
+      expect first == last
+      used.push((date_in(first), 106 + level))
+      shown.push(first)
+    }
+  }
+
+  expect keeps_all(used)
+  shown.sort_by(day => copy day.last_bytes(10))
+  (earliest, latest) = (shown[0], shown[shown.size - 1])
+  expect printed.lines()[0]
+    .ends_with(if shown.size == 1 { ", on {earliest}" } else { ", from {earliest} to {latest}" })
+
+  for index in left_out {
+    (at, level) = picks[index]
+    (_, first, last) = periods[at]
+    reason = printed.cut_text("  line {index + 1}: {lines[index]}\n    ").1 else panic("it's there")
+    if reason.strip_prefix("repeats line ") is some(rest) {
+      twin = (rest.cut('\n').0.to_int() else panic("it's a line")) - 1
+      (other, other_level) = picks[twin]
+      expect not left_out.has(twin)
+      expect (periods[other].1, periods[other].2, other_level) == (first, last, level)
+    } else {
+      for date in date_in(first).through(date_in(last)) {
+        expect not keeps_all(used + [(date, 106 + level)])
+      }
+    }
+  }
+
+  // No days are counted to a loose mark, and none is said to be on the same day.
+  for index, (at, _) in picks {
+    if periods[at].1 < periods[at].2 { expect not printed.contains("line {index + 1} says") }
+  }
+}
+
+// The rest of this file checks each sentence of the report against a list of full dates.
 
 // A line of a list, which is a `born` line if it has no height. Heights are in micrometers.
 data Row { line: Int, name: Name, date: time.Date, height: Int? }

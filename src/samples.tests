@@ -10,7 +10,8 @@ pub fn family_of(text: Str) -> Family { family.review(entries.parse(text, :cm), 
 
 // A generated line of a list. There are few names and dates, so that they often meet, and most
 // heights are near enough to be believed.
-pub type Line = born(Name, Step) | mark(Name, Step, u8) | smudge(Text)
+pub type Line = born(Name, Step) | mark(Name, Step, u8) | loose(Name, Step, u8, Form) | smudge(Text)
+pub type Form = month | year | age
 pub type Name = ann | ben | cy
 pub type Step = Int where 0 <= it <= 40
 
@@ -20,6 +21,8 @@ pub fn list_of(lines: [Line]) -> Text {
     text += match line {
       :born(name, step) => "{name.name}, {date_at(step)}, born\n"
       :mark(name, step, extra) => "{name.name}, {date_at(step)}, {50 + 2 * step + extra % 32}\n"
+      :loose(name, step, extra, form) =>
+        "{name.name}, {loose_date_at(step, form)}, {50 + 2 * step + extra % 32}\n"
       :smudge(smudge) => "{smudge}\n"
     }
   }
@@ -29,6 +32,14 @@ pub fn list_of(lines: [Line]) -> Text {
 
 fn date_at(step: Step) -> time.Date {
   time.Date { year: 2018 + step / 4, month: 1 + step % 4 * 3, day: 1 }
+}
+
+fn loose_date_at(step: Step, form: Form) -> Text {
+  match form {
+    :month => "{date_at(step).year_month()}"
+    :year => "{date_at(step).year}"
+    :age => "age {step / 4}"
+  }
 }
 
 // A generated child, born within six years of the others and measured at any age up to 44. Each

@@ -18,3 +18,17 @@ for alignment in date age; do
   test "$(grep -c '^  line ' report)" = 216
   test "$(grep -c "id='mark-" movie.svg)" = 11016
 done
+
+# With only their months, all but the slips and the repeats find a day.
+sed -E '/born/!s/(-[0-9]{2})-[0-9]{2},/\1,/' marks > months
+"$PROGRAM" months -o movie.svg > report
+different=$(grep -v born months | sort -u | wc -l)
+test "$(grep -c ', taken as ' report)" = $((different - 216))
+test "$(grep -c 'no day in that period fits' report)" = 216
+
+# With only their years, most have to be moved, and each move may make room for another.
+sed -E '/born/!s/-[0-9]{2}-[0-9]{2},/,/' marks > years
+"$PROGRAM" years -o movie.svg > report
+used=$(grep -cE '^  line [0-9]+: ([0-9]{4}), taken as \1-' report)
+test "$(grep -c "id='mark-" movie.svg)" = "$used"
+test "$(grep -c '^  line [0-9]*: Child ' report)" = $((11232 - used))

@@ -14,11 +14,6 @@ pub fn choose(marks: [Measurement]) -> List<Measurement> {
   possible = marks.filter(mark => screening.is_within_limits(mark))
   var used = screening.believable(possible)
   spec screened = used.size
-  prove every other: List<Measurement> {
-    if screening.is_run_of(other, marks) and (every mark in other { could_be_right(mark) }) {
-      screening.is_run_of(other, possible)
-    }
-  }
 
   // Each step is allowed some error, so one more mark can make room for another that didn't fit.
   // That only happens in the gap that it went into, and trying all the others again would be slow.
@@ -70,7 +65,6 @@ fn place(mark: Measurement, used: [Measurement]) -> Measurement? {
 
   var moved = mark, ages = List<Age>()
   for age in mark.period().first..mark.period().last + 1 {
-    invariant moved == Measurement { ..mark, age: moved.age }
     invariant every day in ages {
       mark.period().has(day) and would_fit(Measurement { ..mark, age: day }, used)
     }
@@ -94,7 +88,6 @@ fn fits(mark: Measurement, used: [Measurement]) -> Bool {
   claim result == would_fit(mark, used)
 
   gap = gap_at(mark.age, used)
-  prove would_fit(mark, used) == (could_be_right(mark) and fits_in(mark, gap, used))
   may_go_in(mark, gap, used)
     and screening.is_within_limits(mark)
     and (gap == 0 or screening.can_follow(used[gap - 1], mark))

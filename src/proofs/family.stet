@@ -56,12 +56,6 @@ proof fn choice_is_right(
   }
 
   if not was_born(list, key, born) { return }
-  prove every moved in used { offers(list, key, born, moved, today) }
-  prove every run: List<Measurement> {
-    if offers_run(list, key, born, run, today) and (every mark in run { is_on_middle_day(mark) }) {
-      screening.is_run_of(run, middles)
-    }
-  }
 
   prove is_largest(list, key, born, used, today)
   none_is_left_out(list, key, born, middles, used, today)
@@ -108,8 +102,6 @@ proof fn fits_on_no_day(
     if is_placing_of(written, child.born, mark, today) { not placing.would_fit(mark, child.marks) }
   } by {
     spec own = Measurement { ..mark, line: entry.line }
-    prove says_mark(entry, unicode.name_key(child.name), child.born, own, today)
-    prove not placing.has_twin(own, child.marks)
     prove not placing.would_fit(own, child.marks)
   }
 }

@@ -41,11 +41,7 @@ proof fn other_gaps_stay(
     has_no_place(mark, after)
   }
 
-  prove every at in 0..before.size {
-    after[if at < gap { at } else { at + 1 }] == before[at]
-  }
-
-  prove if has_twin(mark, before) { has_twin(mark, after) }
+  // Every other gap was there before, between the same two marks.
   prove every moved: Measurement {
     every at in 0..=after.size {
       if is_move_of(moved, mark)

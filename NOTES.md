@@ -1,10 +1,10 @@
 # Notes
 
 ## Open questions
-- Only a dot straight after `ft` is refused, so `4 feet.2 in` and `4'.2"` are read as 4 ft 0.2 in.
-  Should they be refused too?
-- A period that includes today ends today, so its chosen day can move when the list is run again
-  later. Is that wanted?
+- The ticket for `--put-back` wants every date as a bare `2019-03-05`, to copy onto the wood. For a
+  loose mark, that would show our chosen day as though you'd written it, against rule 10. So those
+  lines say `about 2014-08-16`, as the summary does. Is that what you want on the wood, or would you
+  rather have your own words, such as `Aug 2014`? A list can't be read with `about` in a date.
 
 ## Rules that must always hold
 1. On the date of a mark that was accepted, my child's figure is exactly that tall. A loose mark
@@ -23,6 +23,9 @@
     as though I'd written it.
 11. Apart from repeats, no mark is set aside that would fit beside the used ones on some day of its
     period.
+12. Every mark that's used is in the `--put-back` section exactly once, at its own height, and no
+    line that's set aside is.
+13. Asking for that section changes nothing in the movie, the rest of the report or the exit code.
 
 ## Other rules
 - Each child needs a `born` line. A child without one isn't drawn, and their marks are set aside
@@ -58,8 +61,10 @@
   birthday may have any of `st`, `nd`, `rd` and `th`, and `1 year 18 months` is 30 months. Forms
   that README.md doesn't give, such as `5½ years` and `age 5.5`, can't be read.
 - Feet with a decimal point, even `4.0 ft`, or with inches that come to 12 or more, are set aside
-  with no suggested height. Feet that are followed by cm, mm or m, or a dot straight after `ft`, get
-  "can't read the height", which comes first whenever both apply.
+  with no suggested height. Feet that are followed by cm, mm or m, or a dot straight after `ft`,
+  `feet` or a foot mark, get "can't read the height", which comes first whenever both apply.
+- Heights are read to the nearest thousandth of a millimeter. `--put-back` sorts by that, and not by
+  the height that's shown.
 - A line ends with LF, CR LF, CR alone or any of Unicode's other line breaks.
 - A line that starts with `#` is a comment. But one like `#2, 2019-03-05, 104`, with columns and no
   space after the `#`, may be a mark, so it's set aside and listed.

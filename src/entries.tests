@@ -69,10 +69,11 @@ test "feet with anything but inches after them can't be read, whole or not" (num
   expect reading_of("{feet}{number}{ending}", each(Units.all)) == Flaw.bad_height.message
 }
 
-test "a dot straight after ft can't be read, though inches may begin with one" {
-  height = "{each("4 ft", "4FT", "4.4 ft")}.{each("2 in", "2", "25\"", "5 1/4 in", " 2 in", "")}"
+test "a dot straight after the feet can't be read, though inches may begin with one" {
+  feet = each("4 ft", "4FT", "4.4 ft", "4 feet", "4FEET", "4'", "4’", "4.4'")
+  height = "{feet}.{each("2 in", "2", "25\"", "2”", "5 1/4 in", " 2 in", "")}"
   expect reading_of(height, each(Units.all)) == Flaw.bad_height.message
-  expect reading_of(each("4 ft .2 in", "4 ft 0.2 in", "4'.2\""), :cm) == "1224280"
+  expect reading_of(each("4 ft .2 in", "4 ft 0.2 in", "4 feet .2 in", "4' .2\""), :cm) == "1224280"
 }
 
 test "feet that are out of range can't be read, whole or not" {

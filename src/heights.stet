@@ -32,9 +32,6 @@ pub type Refusal = unreadable | doubtful_feet
 // in `units`.
 pub fn parse(text: Str, units: Units) -> Height {
   plain = text.lower_ascii().replace("’", "'").replace("”", "\"").replace("''", "\"")
-
-  // The dot in 4 ft.2 in may end the abbreviation, or be a decimal point.
-  if plain.contains("ft.") { fail Refusal.unreadable }
   match plain.replace("feet", "'").replace("ft", "'").cut('\'') {
     (feet, some(inches)) => parse_feet_and_inches(feet, inches)
     (length, none) => {
@@ -48,6 +45,8 @@ pub fn parse(text: Str, units: Units) -> Height {
 // 4.4 ft may be meant as 4 ft 4 in, and 3 ft 12 in as 3 ft 1/2 in, so both are refused. A height
 // that can't be read at all is refused for that first.
 fn parse_feet_and_inches(feet: Str, rest: Str) -> Height {
+  // The dot in 4 ft.2 in or 4'.2" may only end the feet, or be a decimal point.
+  if rest.starts_with(".") { fail Refusal.unreadable }
   (inches, unit) = cut_unit(if rest.is_blank() { "0" } else { rest }, :inches)
   if unit != inch { fail Refusal.unreadable }
   foot_count = parse_decimal(feet.trim()) else fail Refusal.unreadable

@@ -16,6 +16,7 @@ data Options {
   out: cli.File?,  // save the movie here; otherwise it's printed, with the report on standard error
   alignment: Alignment = :date,  // follow the calendar, or start everyone at birth together
   units: Units = :cm,  // for heights that are shown, or were written as a number alone
+  put_back: Bool,  // end the report with the marks to pencil back after painting, from the floor up
 }
 
 Options is cli.Cli {
@@ -110,11 +111,12 @@ fn write_results(household: family.Family, options: Options) {
       identical(given, options)
         and if file is not none {
           any io.write_stdout(printed) returned _ {
-            printed == report.write(household, options.units).bytes
+            printed == report.write(household, options.units, options.put_back).bytes
           }
         } else {
           any Stderr.write(printed) returned answer {
-            answer is :done and printed == report.write(household, options.units).bytes
+            answer is :done
+              and printed == report.write(household, options.units, options.put_back).bytes
           }
         }
     }
@@ -126,7 +128,7 @@ fn write_results(household: family.Family, options: Options) {
     io.save_or_print(file, add => add(svg))
   }
 
-  findings = report.write(household, options.units)
+  findings = report.write(household, options.units, options.put_back)
   if file is not none {
     io.write_stdout(findings)
   } else if Stderr.write(findings) is :failed(reason) {

@@ -3,15 +3,17 @@ import printf
 import ./family { Family, Reason, SetAside }
 import ./growth { Child, Measurement }
 import ./heights { Units }
+import ./repenciling { UsedMark }
 import ./screening { Disagreement }
 import ./typical
 
-pub fn write(household: Family, units: Units) -> Text {
+pub fn write(household: Family, units: Units, put_back: Bool = false) -> Text {
   // Every line that's set aside is in the report.
   claim every listed in household.set_aside { result.contains(notice(listed, household, units)) }
 
   var report = overview(household)
   for listed in household.set_aside { report.add(notice(listed, household, units)) }
+  if put_back { report.add(marks_to_put_back(household.children, units)) }
   report
 }
 
@@ -51,6 +53,7 @@ fn summary(child: Child) -> Text {
   "{child.name}: used {child.marks.size.with_noun("mark", "marks")}, {period}"
 }
 
+// A loose mark's day is only our choice, so it mustn't look like one that the parent wrote.
 fn day_of(child: Child, mark: Measurement) -> Text {
   "{if mark.loose is none { "" } else { "about " }}{child.date_at(mark.age)}"
 }
@@ -117,4 +120,15 @@ fn suggestion(listed: SetAside, household: Family, units: Units) -> Text {
   child = family.find_child(household.children, mark.name) else return ""
   :measured(height) = child.stature_at(mark.date.period(child.born).first) else return ""
   " (the other marks suggest {heights.show(height, units)})"
+}
+
+fn marks_to_put_back(children: [Child], units: Units) -> Text {
+  if children.is_empty() { return "" }
+  lines = repenciling.from_the_floor_up(children).map(used => line_to_copy(used, units))
+  "\nTo pencil back, from the floor up:\n{lines.join("")}"
+}
+
+fn line_to_copy(used: UsedMark, units: Units) -> Text {
+  name = printf.replace_control_chars(used.child.name)
+  "  {heights.show(used.mark.height, units)}: {name}, {day_of(used.child, used.mark)}\n"
 }

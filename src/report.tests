@@ -105,6 +105,38 @@ test "an exact mark that doesn't fit a loose one keeps any suggestion" {
     == "doesn't fit line 5, which says 116.0 cm for Jul 2021"
 }
 
+test "a name to pencil back is as safe to print as in the summary" {
+  printed = write(family_of("A\u{1b}l, 2015-06-01, born\na\u{1b}L, 2020-06-01, 110"), :cm, true)
+  expect printed.starts_with("A\u{fffd}l: used")
+  expect printed.ends_with("\n  110.0 cm: A\u{fffd}l, 2020-06-01\n")
+}
+
+// Judges the section by the list and the rest of the report alone.
+test "each mark that isn't set aside is penciled back once, from the floor up" (
+  lines: List<samples.Line>,
+  units: Units,
+) {
+  list = samples.list_of(lines.filter(line => line is not :smudge(_)))
+  rest = write(family_of(list), units)
+  var rows = List<(Int, Text)>()
+  for index, line in list.lines() {
+    [name, date, value] = line.split_text(", ").list() else panic("it has three columns")
+    if value == "born" or rest.contains("  line {index + 1}: {line}\n") { continue }
+    height = 10_000 * (value.to_int() else panic("it's in whole centimeters"))
+    day: Text = match rest.cut_text("  line {index + 1}: {date}, taken as ").1 {
+      some(chosen) => "about {chosen[..10]}"
+      none => date
+    }
+
+    after_any_equal = rows.count(row => row.0 <= height)
+    rows.insert(after_any_equal, (height, "  {in_words(height, units)}: {name}, {day}\n"))
+  }
+
+  heading = if rows.is_empty() { "" } else { "\nTo pencil back, from the floor up:\n" }
+  expect write(family_of(list), units, put_back: true)
+    == rest + heading + rows.map(row => row.1).join("")
+}
+
 // Ann's dates around her fifth birthday, each with the first and last days that it stands for.
 const periods: List<(Str, Str, Str)> = [
   ("2020", "2020-01-01", "2020-12-31"),

@@ -19,6 +19,13 @@ for alignment in date age; do
   test "$(grep -c "id='mark-" movie.svg)" = 11016
 done
 
+# Every mark that's used is penciled back, from the floor up, and nothing else changes.
+"$PROGRAM" marks --by age --put-back -o again.svg > longer
+cmp movie.svg again.svg
+head -n -11018 longer | cmp - report
+tail -n 11016 longer | LC_ALL=C sort -c -s -n
+test "$(grep ' cm: Child ' longer | sort -u | wc -l)" = 11016
+
 # With only their months, all but the slips and the repeats find a day.
 sed -E '/born/!s/(-[0-9]{2})-[0-9]{2},/\1,/' marks > months
 "$PROGRAM" months -o movie.svg > report

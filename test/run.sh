@@ -22,6 +22,10 @@ printf 'Ann, 2015-06-01, born\nAnn, 2020-06-01, 110\nAnn, 2999-06-01, 116\n' > m
 expect_exit 0 "$PROGRAM" marks -o movie.svg
 expect_text out 'dated in the future'
 
+# A flag before the list doesn't hide it from the limits on what may be read.
+expect_exit 0 "$PROGRAM" --put-back marks -o movie.svg
+expect_text out '  110.0 cm: Ann, 2020-06-01'
+
 # The list is safe under any of its names.
 cp marks original
 ln marks hard
@@ -81,3 +85,4 @@ expect_text err 'no such file or folder'
 
 expect_exit 0 "$PROGRAM" --help
 expect_text out usage
+expect_text out --put-back

@@ -36,11 +36,24 @@ pub fn review(list: [Entry], today: time.Date) -> Family {
     is_used(entry, result.children) != result.set_aside.any(listed => listed.entry == entry)
   }
 
+  // The same goes by line number, and no line gives more than one mark.
+  claim if is_in_line_order(list) {
+    uses_no_line_twice(result.children) and every entry in list {
+      is_listed = result.set_aside.any(listed => listed.entry == entry)
+      uses_line(result.children, entry.line) == (entry.content is :mark(_) and not is_listed)
+    }
+  }
+
   // Each child's birth date and marks are the list's, with each mark on a day of its period, and
   // no mark is left out that there's room for.
   claim every child in result.children { is_from(list, child, today) }
   claim every key: Text { is_not_missed(list, key, result.children, today) }
   claim has_nobody_twice(result.children)
+  claim every child in result.children {
+    every mark in child.marks {
+      any entry in list { has_line_and_height(entry, mark) }
+    }
+  }
 
   // The reason that's given for setting a line aside is true.
   claim every listed in result.set_aside {
@@ -50,8 +63,25 @@ pub fn review(list: [Entry], today: time.Date) -> Family {
 
   births = Births(list)
   children = fit_children(list, births, today)
+  proof lines_are_used_once(list, children, today)
   var set_aside = List<SetAside>()
-  for entry in list {
+  for at, entry in list {
+    invariant every listed in set_aside {
+      list.has(listed.entry) and not is_used(listed.entry, children)
+    }
+
+    invariant every listed in set_aside {
+      is_true_reason(listed.reason, listed.entry, list, children, today)
+    }
+
+    invariant every listed in set_aside {
+      if is_in_line_order(list) { not uses_line(children, listed.entry.line) }
+    }
+
+    invariant every done in list[..at] {
+      is_used(done, children) or set_aside.any(listed => listed.entry == done)
+    }
+
     if not is_used(entry, children) {
       set_aside.push(SetAside { entry, reason: why_unused(entry, births, children, today) })
     }

@@ -151,6 +151,8 @@ spec fn is_true_reason(
   children: [Child],
   today: time.Date,
 ) -> Bool {
+  opaque
+
   match entry.content {
     :unreadable(flaw) => reason is :unreadable(given) and given == flaw
     :birth(birth) => if reason is :no_usable_marks {
@@ -221,5 +223,31 @@ spec fn is_true_of_name(reason: Reason, key: Text, list: [Entry]) -> Bool {
       says_born(list, key, born) and not was_born(list, key, born)
     }
     else => false
+  }
+}
+
+pub spec fn is_in_line_order(list: [Entry]) -> Bool {
+  every at in 1..list.size { list[at - 1].line < list[at].line }
+}
+
+pub spec fn has_line_and_height(entry: Entry, mark: Measurement) -> Bool {
+  entry.line == mark.line and entry.content is :mark(written) and written.height == mark.height
+}
+
+spec fn uses_line(children: [Child], line: Int) -> Bool {
+  any child in children {
+    any mark in child.marks { mark.line == line }
+  }
+}
+
+pub spec fn uses_no_line_twice(children: [Child]) -> Bool {
+  every a, one in children {
+    every b, other in children {
+      every i, first in one.marks {
+        every j, second in other.marks {
+          if first.line == second.line { a == b and i == j }
+        }
+      }
+    }
   }
 }

@@ -11,9 +11,23 @@ pub fn write(household: Family, units: Units, put_back: Bool = false) -> Text {
   // Every line that's set aside is in the report.
   claim every listed in household.set_aside { result.contains(notice(listed, household, units)) }
 
+  // Asking for the marks to pencil back only adds them to the end.
+  claim result
+    == if put_back {
+      findings(household, units) + marks_to_put_back(household.children, units)
+    } else {
+      findings(household, units)
+    }
+
+  report = findings(household, units)
+  if put_back { report + marks_to_put_back(household.children, units) } else { report }
+}
+
+fn findings(household: Family, units: Units) -> Text {
+  claim every listed in household.set_aside { result.contains(notice(listed, household, units)) }
+
   var report = overview(household)
   for listed in household.set_aside { report.add(notice(listed, household, units)) }
-  if put_back { report.add(marks_to_put_back(household.children, units)) }
   report
 }
 

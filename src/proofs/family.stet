@@ -105,3 +105,35 @@ proof fn fits_on_no_day(
     prove not placing.would_fit(own, child.marks)
   }
 }
+
+// A line's number picks out one entry, and so one child, and one of their marks.
+proof fn lines_are_used_once(list: [Entry], children: [Child], today: time.Date) {
+  require has_nobody_twice(children), every child in children { is_from(list, child, today) }
+  claim if is_in_line_order(list) { uses_no_line_twice(children) }
+  claim if is_in_line_order(list) {
+    every entry in list {
+      if uses_line(children, entry.line) { entry.content is :mark(_) }
+    }
+  }
+
+  claim if is_in_line_order(list) {
+    every entry in list {
+      if is_used(entry, children) returns false { not uses_line(children, entry.line) }
+    }
+  }
+
+  if not is_in_line_order(list) { return }
+  prove every j in 0..list.size {
+    every i in 0..j { list[i].line < list[j].line }
+  }
+
+  prove every child in children {
+    every mark in child.marks {
+      every entry in list {
+        if entry.line == mark.line {
+          says_mark(entry, unicode.name_key(child.name), child.born, mark, today)
+        }
+      }
+    }
+  }
+}

@@ -32,16 +32,7 @@ pub fn from_the_floor_up(children: [Child]) -> List<UsedMark> {
 
     invariant if family.uses_no_line_twice(children) { has_no_line_twice(marks) }
 
-    for count, mark in child.marks {
-      invariant every used in marks {
-        (any at in 0..count { child.marks[at] == used.mark })
-          or any at in 0..done { children[at].marks.has(used.mark) }
-      }
-
-      invariant if family.uses_no_line_twice(children) { has_no_line_twice(marks) }
-
-      marks.push(UsedMark { child, mark })
-    }
+    for mark in child.marks { marks.push(UsedMark { child, mark }) }
   }
 
   marks.sorted_by(used => (used.mark.height, used.mark.line))

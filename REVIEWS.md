@@ -55,3 +55,87 @@ copied onto the wood and later into a list, the mark is set aside with "can't re
 **4. The shell can destroy the list.** `tmp/main list 2> list` empties it before it's read, and
 `tmp/main list -o m.svg >> list` adds the report to it and exits with 0. The command can't stop the
 first. Should it refuse the second?
+
+## 2027-01-09, at 1335f24
+A second look, mostly at the movie and at slips with a known answer. One small bug, and five more
+things for the owner to decide. The code hasn't changed, so the findings above still stand.
+
+### What was tried
+- 80 random families in Chromium, by date or by age, with adults, leap-day births and marks on the
+  day of birth. In 19,000 frames, some from the second time round, the heights, births, guesses,
+  captions and banners were always right, and nobody shrank.
+- Ten frames by eye, with inches, a long name, people over 2 m, and crowds of 12 and 30. Pointing
+  at pencil marks for their tooltips.
+- 32 names with markup, control characters or other scripts. The SVG was always valid XML.
+- About 3,900 lists from a separate growth model, most with one slip in a height, a year or the
+  birth date, and 2,300 pairs of children where the same one is taller at every mark.
+- 6,570 loose marks for one child (0.1 s), ages of 0 and nearly 125, bad options, and twelve runs
+  saving to one file at once, which left one whole movie.
+
+### Bugs
+**1. A mark's tooltip can't be reached if a later mark has the same height.** This is minor, but
+it's usual once a child stops growing.
+
+    Maya, 2005-03-14, born
+    Maya, 2020-03-14, 162
+    Maya, 2021-03-14, 164
+    Maya, 2022-03-14, 164
+
+NOTES.md says that a mark with no label "always has a tooltip", so pointing at 164 cm should give
+both dates. Line 3 has no label, and its tooltip is in the file, but on the finished doorframe in
+Chromium every point on that line belongs to line 4. So the day she reached 164 cm can't be read.
+
+### For the owner to decide
+**1. A slip in the birth year is blamed on correct marks.** In examples/kitchen.txt, change Maya's
+birth from `2010-03-14` to `2001-03-14`. Five correct marks are set aside, four of them for "too
+much growth", so `--put-back` would leave them out. The rest make her 86 cm tall at 11. With `2007`
+she's three years too old all through the movie, and nothing more is listed. The report doesn't
+doubt the `born` line or show its date in either case. Should the summary give each birth date, or
+point to it when a child's marks are all far from typical?
+
+**2. A slip in a child's last mark often gets through, and can push out a correct one.** Here the
+last height should be 176, and with that all four marks are used.
+
+    Theo, 2004-10-19, born
+    Theo, 2017-08-05, 154.5
+    Theo, 2018-06-20, 161.5
+    Theo, 2019-09-25, 171.5
+    Theo, 2021-01-23, 167
+
+The slip is used and penciled back. Line 4, which is right, is set aside with "the other marks
+suggest 165.1 cm". This follows the rule for ties, but the report doesn't say that dropping line 5
+would do as well. In the generated lists, an extra 10 cm was used in 69 of 148 last marks, against
+5 of 163 in the middle. README.md only warns of hidden slips for loose dates. Should the report ask
+for both lines to be checked when either could be the slip?
+
+**3. The movie can announce, as a fact, an overtaking that no mark shows.** Ben is taller each time
+that these twins are measured.
+
+    Ann, 2004-01-01, born
+    Ben, 2004-01-01, born
+    Ann, 2014-01-01, 137
+    Ben, 2014-01-01, 140
+    Ann, 2018-01-01, 160
+    Ben, 2018-01-01, 161
+    Ann, 2021-01-01, 162
+    Ben, 2021-01-01, 178
+
+It pauses for "Ann overtakes Ben!", shows her at 154 cm to his 152 in June 2016, and pauses again
+for "Ben overtakes Ann!". Only the fitted curves cross. It's rare, at 1 of the 2,300 pairs. Should
+such an overtaking be called a guess?
+
+**4. A child who's measured often gets almost no labels.** A label is dropped if the mark before is
+close, even if that one has no label either, as NOTES.md says. From age 2 to 13, yearly marks got
+11 labels for 12 marks, half-yearly ones 4 for 23, and quarterly ones 1 for 45. Should a mark be
+labeled whenever it's clear of the last label?
+
+**5. "Today" can be tomorrow.** The command takes the date in the time zone that's furthest ahead,
+which neither README.md nor NOTES.md says. This was run on the evening of 2027-01-08 in Hawaii
+(`TZ=Pacific/Honolulu`):
+
+    Maya, 2014-03-14, born
+    Maya, 2027-01-08, 150
+    Maya, Jan 2027, 150.5
+
+Line 3 is "taken as 2027-01-09", though README.md says that days after today are left out. It's
+never more than a day or two out. Should it use the local date, or should NOTES.md give the rule?

@@ -649,3 +649,50 @@ test "--put-back changes nothing else, for any list" (lines: List<Line>, by: Ali
     expect (section is not none) == (plain.exit_code == 0)
   })
 }
+
+test "loose marks move to make room for an exact one" with scenarios {
+  marks = """
+    Maya, 2010-03-14, born
+    Maya, 2015-04-20, 108.5
+    Maya, age 5, 107.5
+    Maya, 2015, 107
+    """
+  expected = """
+    Maya: used 3 marks, from about 2015-02-14 to 2015-04-20
+
+    Chose a day for 2 marks:
+      line 3: age 5, taken as 2015-04-01
+      line 4: 2015, taken as 2015-02-14
+
+    Nothing was set aside.
+
+    To pencil back, from the floor up:
+      107.0 cm: Maya, about 2015-02-14
+      107.5 cm: Maya, about 2015-04-01
+      108.5 cm: Maya, 2015-04-20
+
+    """
+  expect_report(marks, expected, "--put-back")
+}
+
+test "an exact mark stays out if making room would cost a loose one" with scenarios {
+  marks = """
+    Maya, 2010-03-14, born
+    Maya, 2015-04-20, 108.5
+    Maya, age 5, 107.5
+    Maya, Jul 2015, 107
+    """
+  expected = """
+    Maya: used 2 marks, from about 2015-07-16 to about 2015-09-12
+
+    Chose a day for 2 marks:
+      line 3: age 5, taken as 2015-09-12
+      line 4: Jul 2015, taken as 2015-07-16
+
+    Set aside 1 line, to check before you paint:
+      line 2: Maya, 2015-04-20, 108.5
+        doesn't fit line 4, which says 107.0 cm for Jul 2015
+
+    """
+  expect_report(marks, expected)
+}

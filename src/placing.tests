@@ -52,18 +52,44 @@ test "a mark that breaks a limit by itself on its middle day may keep to it on a
   expect chosen(years(125), [(1, 365, 1700)]).is_empty()
 }
 
-// The second step, word for word, without any of placing.stet.
+// The steps after the first, word for word, without any of placing.stet.
 fn slow_choice(marks: [Measurement]) -> List<Measurement> {
-  var used = screening.believable(marks.filter(mark => is_fine([mark])))
+  var used = before_making_room(marks)
+  while marks.filter_map(mark => slow_room_for(mark, used)).first() is some(more) {
+    used = with_all_that_fit(more, marks)
+  }
+
+  used
+}
+
+fn before_making_room(marks: [Measurement]) -> List<Measurement> {
+  with_all_that_fit(screening.believable(marks.filter(mark => is_fine([mark]))), marks)
+}
+
+fn with_all_that_fit(take start: List<Measurement>, marks: [Measurement]) -> List<Measurement> {
+  var used = start
   while marks.filter_map(mark => with_one_more(used, mark)).first() is some(more) { used = more }
   used
 }
 
-fn with_one_more(used: [Measurement], mark: Measurement) -> List<Measurement>? {
-  if used.any(other => other.period() == mark.period() and other.height == mark.height) {
-    return none
-  }
+fn slow_room_for(exact: Measurement, used: [Measurement]) -> List<Measurement>? {
+  if exact.loose is not none or not is_fine([exact]) or is_repeat(exact, used) { return none }
+  var earlier = used.filter(mark => mark.age <= exact.age)
+  var later = used.filter(mark => mark.age > exact.age)
+  while earlier.last() is some(mark) and not is_fine([mark, exact]) { _ = earlier.pop() }
+  while later.first() is some(mark) and not is_fine([exact, mark]) { _ = later.remove(0) }
+  taken_out = used.filter(mark => not (earlier + later).has(mark)).sorted_by(mark => mark.line)
+  if taken_out.any(mark => mark.loose is none) { return none }
+  more = with_all_that_fit(earlier + [exact] + later, taken_out)
+  if taken_out.all(mark => more.any(other => other.line == mark.line)) { more } else { none }
+}
 
+fn is_repeat(mark: Measurement, used: [Measurement]) -> Bool {
+  used.any(other => other.period() == mark.period() and other.height == mark.height)
+}
+
+fn with_one_more(used: [Measurement], mark: Measurement) -> List<Measurement>? {
+  if is_repeat(mark, used) { return none }
   var ways = List<List<Measurement>>()
   for age in mark.period().first..=mark.period().last {
     way = (used + [Measurement { ..mark, age }]).sorted_by(each => each.age)
@@ -94,4 +120,29 @@ test "the days are those that the rule gives" (crowd: Crowd) {
   }))
 
   expect choose(marks) == slow_choice(marks)
+}
+
+// Marks with no slips: each has its true day, and a period that reaches some way to either side.
+type Day = Int where 0 <= it <= 23
+type Truths = List<(Day, Small, Small)> where it.size <= 12
+
+// Up to a third are exact. The others' periods are lopsided, so their middle days are often wrong.
+fn true_marks(truths: [(Day, Small, Small)], stride: Int) -> List<Measurement> {
+  marks_from(five, truths.map(((day, shape, reach)) => {
+    (before, after) = match shape {
+      0..=2 => (0, 0)
+      3..=5 => (0, 2 + 4 * reach)
+      else => (2 + 4 * reach, 0)
+    }
+
+    (stride * day - before, stride * day + after, 1050 + day)
+  }))
+}
+
+test "room is made for exact marks as the rule says, and at no other mark's cost" (truths: Truths) {
+  marks = true_marks(truths, each(1, 2))
+  used = choose(marks)
+  expect used == slow_choice(marks)
+  expect is_fine(used) and used.all(mark => marks[mark.line - 1].period().has(mark.age))
+  expect before_making_room(marks).all(mark => used.any(other => other.line == mark.line))
 }

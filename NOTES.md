@@ -26,6 +26,7 @@
 12. Every mark that's used is in the `--put-back` section exactly once, at its own height, and no
     line that's set aside is.
 13. Asking for that section changes nothing in the movie, the rest of the report or the exit code.
+14. Making room for an exact mark never costs a used mark, or moves one outside its period.
 
 ## Other rules
 - Each child needs a `born` line. A child without one isn't drawn, and their marks are set aside
@@ -47,6 +48,11 @@
   on some days of its period, is used on the middle one of those days, until none is left. That may
   be an exact mark, or one that broke a limit by itself on its middle day. A repeat, which has a
   used mark's period and height, is skipped.
+- Then each exact mark that's left out is tried, in the order of the list, unless it's a repeat or
+  breaks a limit by itself. Loose neighbors that it doesn't fit are taken out until it fits on both
+  sides, and it stays out if an exact one is in its way. It's put in, and just the marks that were
+  taken out get the second chance above. If they're all used again, that's kept, every left-out mark
+  gets its second chance, and this step starts over. Otherwise nothing changes.
 - A loose mark that's left out gets no suggested height. Its reason is the first that applies: its
   period is wholly before birth or in the future, it breaks a limit by itself on its middle day, it
   repeats a line, or no day fits. If birth itself is after today, a period that reaches it is in the

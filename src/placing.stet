@@ -12,7 +12,14 @@ pub fn choose(marks: [Measurement]) -> List<Measurement> {
   claim is_choice_from(marks, result) and uses_enough(marks, result)
 
   possible = marks.filter(mark => screening.is_within_limits(mark))
-  var used = screening.believable(possible)
+  var used = with_second_chances(marks, screening.believable(possible))
+  while with_one_more_exact(marks, used) is some(more) { used = with_second_chances(marks, more) }
+  used
+}
+
+// Adds the first of `marks` that fits on some day of its period, until none does.
+fn with_second_chances(marks: [Measurement], take start: List<Measurement>) -> List<Measurement> {
+  var used = start
   spec screened = used.size
 
   // Each step is allowed some error, so one more mark can make room for another that didn't fit.
@@ -41,6 +48,33 @@ pub fn choose(marks: [Measurement]) -> List<Measurement> {
   }
 
   used
+}
+
+fn with_one_more_exact(marks: [Measurement], used: [Measurement]) -> List<Measurement>? {
+  for mark in marks {
+    if mark.loose is none and with_room_for(mark, used) is some(more) { return more }
+  }
+
+  none
+}
+
+// Puts in an exact mark, if only loose ones are in its way and they all find other days.
+fn with_room_for(exact: Measurement, used: [Measurement]) -> List<Measurement>? {
+  var start = gap_at(exact.age, used), end = start
+  while start > 0 and not screening.can_follow(used[start - 1], exact) {
+    if used[start - 1].loose is none { return none }
+    start -= 1
+  }
+
+  while end < used.size and not screening.can_follow(exact, used[end]) {
+    if used[end].loose is none { return none }
+    end += 1
+  }
+
+  taken_out = used[start..end].sorted_by(mark => mark.line)
+  if not screening.is_within_limits(exact) or twin_of(exact, taken_out) is not none { return none }
+  more = with_second_chances(taken_out, used[..start] + [exact] + used[end..])
+  if more.size > used.size { more } else { none }
 }
 
 // The used mark with the same period and height, which may be that mark itself.

@@ -52,6 +52,11 @@ test "a mark that breaks a limit by itself on its middle day may keep to it on a
   expect chosen(years(125), [(1, 365, 1700)]).is_empty()
 }
 
+test "marks that are taken out for an exact one come back in the order of the list" {
+  expect chosen(five, [(4, 4, 1090), (0, 20, 1080), (0, 22, 1080)]) == [(2, 1), (3, 2), (1, 4)]
+  expect chosen(five, [(4, 4, 1090), (0, 22, 1080), (0, 20, 1080)]) == [(2, 1), (3, 2), (1, 4)]
+}
+
 // The steps after the first, word for word, without any of placing.stet.
 fn slow_choice(marks: [Measurement]) -> List<Measurement> {
   var used = before_making_room(marks)

@@ -62,12 +62,12 @@ fn with_one_more_exact(marks: [Measurement], used: [Measurement]) -> List<Measur
 fn with_room_for(exact: Measurement, used: [Measurement]) -> List<Measurement>? {
   var start = gap_at(exact.age, used), end = start
   while start > 0 and not screening.can_follow(used[start - 1], exact) {
-    if used[start - 1].loose is none { return none }
+    if not may_give_way(used[start - 1], exact) { return none }
     start -= 1
   }
 
   while end < used.size and not screening.can_follow(exact, used[end]) {
-    if used[end].loose is none { return none }
+    if not may_give_way(used[end], exact) { return none }
     end += 1
   }
 
@@ -75,6 +75,12 @@ fn with_room_for(exact: Measurement, used: [Measurement]) -> List<Measurement>? 
   if not screening.is_within_limits(exact) or twin_of(exact, taken_out) is not none { return none }
   more = with_second_chances(taken_out, used[..start] + [exact] + used[end..])
   if more.size > used.size { more } else { none }
+}
+
+// Whether a mark is loose, with a day on the side of `exact` that its height belongs on. Without
+// that test, a large slip would have years of marks taken out and tried again in vain.
+fn may_give_way(mark: Measurement, exact: Measurement) -> Bool {
+  mark.loose is not none and (may_go_in(mark, 0, [exact]) or may_go_in(mark, 1, [exact]))
 }
 
 // The used mark with the same period and height, which may be that mark itself.
@@ -98,7 +104,8 @@ fn place(mark: Measurement, used: [Measurement]) -> Measurement? {
   }
 
   var moved = mark, ages = List<Age>()
-  for age in mark.period().first..mark.period().last + 1 {
+  days = days_to_try(mark, used)
+  for age in days.first..days.last + 1 {
     invariant every day in ages {
       mark.period().has(day) and would_fit(Measurement { ..mark, age: day }, used)
     }
@@ -115,6 +122,16 @@ fn place(mark: Measurement, used: [Measurement]) -> Measurement? {
 
   if ages.is_empty() or twin_of(mark, used) is not none { return none }
   Measurement { ..mark, age: ages[(ages.size - 1) / 2] }
+}
+
+// The days of a mark's period that are after every lower mark, and before every higher one.
+fn days_to_try(mark: Measurement, used: [Measurement]) -> Period {
+  var days = mark.period()
+  lower = used.partition_point(other => other.height < mark.height)
+  higher = used.partition_point(other => other.height <= mark.height)
+  if lower > 0 { days.first = max(days.first, used[lower - 1].age + 1) }
+  if higher < used.size { days.last = min(days.last, used[higher].age - 1) }
+  days
 }
 
 fn fits(mark: Measurement, used: [Measurement]) -> Bool {

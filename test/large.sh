@@ -39,3 +39,18 @@ sed -E '/born/!s/-[0-9]{2}-[0-9]{2},/,/' marks > years
 used=$(grep -cE '^  line [0-9]+: ([0-9]{4}), taken as \1-' report)
 test "$(grep -c "id='mark-" movie.svg)" = "$used"
 test "$(grep -c '^  line [0-9]*: Child ' report)" = $((11232 - used))
+
+# Room is made for an exact mark 50 times, and each time 6,000 loose ones get their second chance.
+python3 - > rooms <<'END'
+print("Al, 1901-03-14, born")
+for year in range(1925, 2025, 2):
+    height = 150 + (year - 1925) * 0.4
+    print(f"Al, {year}-04-20, {height + 0.6:.1f}")
+    print(f"Al, age {year - 1901}, {height + 0.4:.1f}")
+    print(f"Al, {year}, {height:.1f}")
+    for step in range(120):
+        print(f"Al, {year + 1}, {height + 0.61 + step * 0.001:.3f}")
+END
+
+"$PROGRAM" rooms -o movie.svg --put-back > report
+test "$(grep -c ' cm: Al, [0-9]*-04-20$' report)" = 50

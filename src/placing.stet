@@ -12,22 +12,41 @@ pub fn choose(marks: [Measurement]) -> List<Measurement> {
   claim is_choice_from(marks, result) and uses_enough(marks, result)
 
   possible = marks.filter(mark => screening.is_within_limits(mark))
-  var used = with_second_chances(marks, screening.believable(possible))
-  while with_one_more_exact(marks, used) is some(more) { used = with_second_chances(marks, more) }
+  screened = screening.believable(possible)
+  var used = with_second_chances(marks, screened)
+  while with_one_more_exact(marks, used) is some(more) {
+    invariant is_choice_from(marks, used) and used.size >= screened.size
+    invariant every mark in marks { has_no_place(mark, used) }
+
+    used = with_second_chances(marks, more)
+  }
+
   used
 }
 
 // Adds the first of `marks` that fits on some day of its period, until none does.
-fn with_second_chances(marks: [Measurement], take start: List<Measurement>) -> List<Measurement> {
-  var used = start
-  spec screened = used.size
+fn with_second_chances(marks: [Measurement], start: [Measurement]) -> List<Measurement> {
+  proved require keeps_to_limits(start)
+  claim keeps_to_limits(result) and adds_only(marks, start, result)
+  claim every mark in marks { has_no_place(mark, result) }
+  claim if result.size >= start.size + marks.size { uses_all(marks, result) }
+
+  var used = copy start
+  spec var is_added = List.filled(marks.size, false)
 
   // Each step is allowed some error, so one more mark can make room for another that didn't fit.
   // That only happens in the gap that it went into, and trying all the others again would be slow.
   var is_settled = List.filled(marks.size, false)
   while is_settled.find(false) is some(next) {
-    invariant is_settled.size == marks.size and used.size >= screened
-    invariant is_choice_from(marks, used)
+    invariant is_settled.size == marks.size and is_added.size == marks.size
+    invariant keeps_to_limits(used) and adds_only(marks, start, used)
+    invariant used.size == start.size + is_added.count(it => it)
+    invariant every at, mark in marks {
+      if is_added[at] {
+        any moved in used { is_move_of(moved, mark) }
+      }
+    }
+
     invariant every at, mark in marks {
       if is_settled[at] { has_no_place(mark, used) }
     }
@@ -39,7 +58,8 @@ fn with_second_chances(marks: [Measurement], take start: List<Measurement>) -> L
       List.filled_by(marks.size, at => is_settled[at] and not may_go_in(marks[at], gap, used))
     spec before = used
     used.insert(gap, placed)
-    proof stays_a_choice(marks, before, gap, used[gap], used)
+    spec is_added[next] = true
+    proof stays_within_limits(before, gap, used[gap], used)
     prove every at, mark in marks {
       if is_settled[at] { has_no_place(mark, used) }
     } by {
@@ -51,6 +71,11 @@ fn with_second_chances(marks: [Measurement], take start: List<Measurement>) -> L
 }
 
 fn with_one_more_exact(marks: [Measurement], used: [Measurement]) -> List<Measurement>? {
+  proved require is_choice_from(marks, used) and every mark in marks { is_move_of(mark, mark) }
+  claim if result is some(more) {
+    is_choice_from(marks, more) and more.size > used.size and uses_all(used, more)
+  }
+
   for mark in marks {
     if mark.loose is none and with_room_for(mark, used) is some(more) { return more }
   }
@@ -60,6 +85,12 @@ fn with_one_more_exact(marks: [Measurement], used: [Measurement]) -> List<Measur
 
 // Puts in an exact mark, if only loose ones are in its way and they all find other days.
 fn with_room_for(exact: Measurement, used: [Measurement]) -> List<Measurement>? {
+  proved require keeps_to_limits(used) and exact.loose is none
+  claim if result is some(more) { is_choice_from(used + [exact], more) }
+
+  // That never costs a used mark, or moves one outside its period.
+  claim if result is some(more) { more.size > used.size and uses_all(used, more) }
+
   var start = gap_at(exact.age, used), end = start
   while start > 0 and not screening.can_follow(used[start - 1], exact) {
     if not may_give_way(used[start - 1], exact) { return none }
@@ -126,6 +157,12 @@ fn place(mark: Measurement, used: [Measurement]) -> Measurement? {
 
 // The days of a mark's period that are after every lower mark, and before every higher one.
 fn days_to_try(mark: Measurement, used: [Measurement]) -> Period {
+  proved require growth.is_in_order(used)
+  claim mark.period().first <= result.first and result.last <= mark.period().last
+  claim every moved: Measurement {
+    if is_move_of(moved, mark) and would_fit(moved, used) { result.has(moved.age) }
+  }
+
   var days = mark.period()
   lower = used.partition_point(other => other.height < mark.height)
   higher = used.partition_point(other => other.height <= mark.height)

@@ -48,13 +48,33 @@ pub spec fn has_no_place(mark: Measurement, used: [Measurement]) -> Bool {
   }
 }
 
-// Each used mark is one of `marks` on a day of its period, and they keep to all the limits.
-pub spec fn is_choice_from(marks: [Measurement], used: [Measurement]) -> Bool {
+spec fn keeps_to_limits(used: [Measurement]) -> Bool {
   growth.is_in_order(used)
     and has_no_twins(used)
     and (every at in 1..used.size { agree(used[at - 1], used[at]) })
-    and every moved in used {
-      could_be_right(moved) and any mark in marks { is_move_of(moved, mark) }
+    and every mark in used { could_be_right(mark) and is_move_of(mark, mark) }
+}
+
+// Each used mark is one of `marks` on a day of its period, and they keep to all the limits.
+pub spec fn is_choice_from(marks: [Measurement], used: [Measurement]) -> Bool {
+  keeps_to_limits(used) and every moved in used {
+    any mark in marks { is_move_of(moved, mark) }
+  }
+}
+
+// Each of `marks` is used, on some day of its period.
+spec fn uses_all(marks: [Measurement], used: [Measurement]) -> Bool {
+  every mark in marks {
+    any moved in used { is_move_of(moved, mark) }
+  }
+}
+
+// `after` has all of `before`, on the same days, and otherwise only some of `marks`.
+spec fn adds_only(marks: [Measurement], before: [Measurement], after: [Measurement]) -> Bool {
+  after.size >= before.size
+    and (every mark in before { after.has(mark) })
+    and every moved in after {
+      before.has(moved) or any mark in marks { is_move_of(moved, mark) }
     }
 }
 

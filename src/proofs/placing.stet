@@ -14,17 +14,15 @@ spec fn is_insertion(
     and every at in gap + 1..after.size { after[at] == before[at - 1] }
 }
 
-proof fn stays_a_choice(
-  marks: [Measurement],
+proof fn stays_within_limits(
   before: [Measurement],
   gap: Size,
   placed: Measurement,
   after: [Measurement],
 ) {
-  require is_choice_from(marks, before), is_insertion(before, gap, placed, after)
-  require could_be_right(placed), not has_twin(placed, before)
-  require any mark in marks { is_move_of(placed, mark) }
-  claim is_choice_from(marks, after)
+  require keeps_to_limits(before), is_insertion(before, gap, placed, after)
+  require could_be_right(placed), is_move_of(placed, placed), not has_twin(placed, before)
+  claim keeps_to_limits(after)
 }
 
 // A mark that can't go in the gap that was split has no more room than it had.

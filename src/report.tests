@@ -137,6 +137,36 @@ test "each mark that isn't set aside is penciled back once, from the floor up" (
     == rest + heading + rows.map(row => row.1).join("")
 }
 
+// Judges the section by the list and the rest of the report alone.
+test "the marks that are used but far from usual are listed, and no other line is" (
+  lines: List<samples.Line>,
+  units: Units,
+) {
+  list = samples.list_of(lines.filter(line => line is not :smudge(_)))
+  rows = list.lines()
+  printed = write(family_of(list), units)
+  rest = samples.without_outliers(printed)
+  var section = ""
+  for index, line in rows {
+    [name, date, value] = line.split_text(", ").list() else panic("it has three columns")
+    if value == "born" or rest.contains("  line {index + 1}: {line}\n") { continue }
+    birth = rows.find_where(row => row.starts_with(name) and row.ends_with("born"))
+      else panic("a mark that's used has a birth date")
+    day = (rest.cut_text("  line {index + 1}: {date}, taken as ").1 else date)[..10]
+    usual =
+      typical.height(time.days_between(date_in(rows[birth][name.size + 2..][..10]), date_in(day)))
+    height = 10_000 * (value.to_int() else panic("it's in whole centimeters"))
+    if (height - usual).abs() * 5 <= usual { continue }
+    section.add(
+      "  line {index + 1}: {line}\n    the usual is {in_words(usual, units)} at that age: "
+    )
+    section.add("check this, and the birth date on line {birth + 1}\n")
+  }
+
+  heading = if section.is_empty() { "" } else { "\nUsed, but far from the usual height:\n" }
+  expect printed == rest + heading + section
+}
+
 // Ann's dates around her fifth birthday, each with the first and last days that it stands for.
 const periods: List<(Str, Str, Str)> = [
   ("2020", "2020-01-01", "2020-12-31"),

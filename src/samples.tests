@@ -8,6 +8,12 @@ pub const today = time.Date { year: 2027, month: 1, day: 8 }
 
 pub fn family_of(text: Str) -> Family { family.review(entries.parse(text, :cm), today) }
 
+// A report up to the marks that are used but far from usual, which are quoted as set-aside lines
+// are.
+pub fn without_outliers(report: Str) -> Text {
+  report.cut_text("\nUsed, but far from the usual height:\n").0
+}
+
 // A generated line of a list. There are few names and dates, so that they often meet, and most
 // heights are near enough to be believed.
 pub type Line = born(Name, Step) | mark(Name, Step, u8) | loose(Name, Step, u8, Form) | smudge(Text)

@@ -27,6 +27,8 @@
     line that's set aside is.
 13. Asking for that section changes nothing in the movie, the rest of the report or the exit code.
 14. Making room for an exact mark never costs a used mark, or moves one outside its period.
+15. The section "Used, but far from the usual height" has every used mark outside 80% to 120% of the
+    typical height on its day, and no other line.
 
 ## Other rules
 - Each child needs a `born` line. A child without one isn't drawn, and their marks are set aside
@@ -59,6 +61,9 @@
   future.
 - An exact mark whose reason would cite a loose one "doesn't fit" that line, with no count of days.
   As with any other mark, there's no suggested height if the two fall on one day.
+- A mark that's far from the usual height is judged before any rounding, and cites its child's first
+  `born` line. That section comes after the set-aside part and before the one for `--put-back`, and
+  is left out if it's empty.
 - Of two marks that would mean shrinking, even by 1 mm, one is set aside.
 - Only one mark is used for a child on one day. A repeat is listed too.
 - A name with two different birth dates isn't drawn, and all of its lines are set aside.

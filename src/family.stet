@@ -4,6 +4,7 @@ import unicode
 import ./dates { MarkDate, Period }
 import ./entries { Entry, Flaw, Mark }
 import ./growth { Child, LooseDate, Measurement }
+import ./outliers { Outlier }
 import ./placing { is_on_middle_day }
 import ./screening { Disagreement }
 import ./typical { Age }
@@ -13,6 +14,7 @@ part family_terms, proofs/family
 pub data Family {
   children: List<Child>,      // eldest first
   set_aside: List<SetAside>,  // in the order of the list
+  outliers: List<Outlier>,    // the same
 }
 
 pub data SetAside { entry: Entry, reason: Reason }
@@ -61,6 +63,9 @@ pub fn review(list: [Entry], today: time.Date) -> Family {
       and is_true_reason(listed.reason, listed.entry, list, result.children, today)
   }
 
+  // The outliers are the used marks that are under 80% or over 120% of the typical height.
+  claim outliers.are_just_the_far_marks(result.outliers, list, result.children)
+
   births = Births(list)
   children = fit_children(list, births, today)
   proof lines_are_used_once(list, children, today)
@@ -87,7 +92,7 @@ pub fn review(list: [Entry], today: time.Date) -> Family {
     }
   }
 
-  Family { children, set_aside }
+  Family { children, set_aside, outliers: outliers.find(list, children) }
 }
 
 // A mark that the report doesn't list is the height of the child with that name, on its date or on

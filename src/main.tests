@@ -37,7 +37,8 @@ test "each mark in any list is on the doorframe or in the report, never both" (l
     write_file("marks", text)
     ran = run_command("marks")
     for index, line in text.lines() {
-      is_listed = ran.stderr.contains("\n  line {index + 1}: {line}\n    ")
+      is_listed =
+        samples.without_outliers(ran.stderr).contains("\n  line {index + 1}: {line}\n    ")
       is_drawn = ran.stdout.contains("id='mark-{index + 1}'")
       expect if line.ends_with("born") { not is_drawn } else { is_drawn != is_listed }
     }

@@ -1,15 +1,18 @@
 // Tells the parent which marks were used, and which to check against the doorframe.
 import printf
+import ./entries { Entry }
 import ./family { Family, Reason, SetAside }
 import ./growth { Child, Measurement }
 import ./heights { Units }
+import ./outliers { Outlier }
 import ./repenciling { UsedMark }
 import ./screening { Disagreement }
 import ./typical
 
 pub fn write(household: Family, units: Units, put_back: Bool = false) -> Text {
-  // Every line that's set aside is in the report.
+  // Every line that's set aside is in the report, and so is every outlier.
   claim every listed in household.set_aside { result.contains(notice(listed, household, units)) }
+  claim every outlier in household.outliers { result.contains(warning(outlier, units)) }
 
   // Asking for the marks to pencil back only adds them to the end.
   claim result
@@ -25,9 +28,12 @@ pub fn write(household: Family, units: Units, put_back: Bool = false) -> Text {
 
 fn findings(household: Family, units: Units) -> Text {
   claim every listed in household.set_aside { result.contains(notice(listed, household, units)) }
+  claim every outlier in household.outliers { result.contains(warning(outlier, units)) }
 
   var report = overview(household)
   for listed in household.set_aside { report.add(notice(listed, household, units)) }
+  if household.outliers.size > 0 { report.add("\nUsed, but far from the usual height:\n") }
+  for outlier in household.outliers { report.add(warning(outlier, units)) }
   report
 }
 
@@ -53,10 +59,20 @@ fn notice(listed: SetAside, household: Family, units: Units) -> Text {
       + "{suggestion(listed, household, units)}\n"
   )
 
-  words = printf.replace_control_chars(without_tabs(listed.entry.text))
+  words = quoted(listed.entry)
   reason = printf.replace_control_chars(explain(listed.reason, units))
   "  line {listed.entry.line}: {words}\n    {reason}{suggestion(listed, household, units)}\n"
 }
+
+fn warning(outlier: Outlier, units: Units) -> Text {
+  claim result.starts_with("  line {outlier.entry.line}: ")
+
+  "  line {outlier.entry.line}: {quoted(outlier.entry)}\n"
+    + "    the usual is {heights.show(outlier.usual, units)} at that age: "
+    + "check this, and the birth date on line {outlier.birth_line}\n"
+}
+
+fn quoted(entry: Entry) -> Text { printf.replace_control_chars(without_tabs(entry.text)) }
 
 fn without_tabs(text: Str) -> Text { text.replace("\t", "  ") }
 

@@ -117,7 +117,8 @@ test "each mark that isn't set aside is penciled back once, from the floor up" (
   units: Units,
 ) {
   list = samples.list_of(lines.filter(line => line is not :smudge(_)))
-  rest = write(family_of(list), units)
+  plain = write(family_of(list), units)
+  rest = samples.without_outliers(plain)
   var rows = List<(Int, Text)>()
   for index, line in list.lines() {
     [name, date, value] = line.split_text(", ").list() else panic("it has three columns")
@@ -134,7 +135,7 @@ test "each mark that isn't set aside is penciled back once, from the floor up" (
 
   heading = if rows.is_empty() { "" } else { "\nTo pencil back, from the floor up:\n" }
   expect write(family_of(list), units, put_back: true)
-    == rest + heading + rows.map(row => row.1).join("")
+    == plain + heading + rows.map(row => row.1).join("")
 }
 
 // Judges the section by the list and the rest of the report alone.
@@ -165,6 +166,20 @@ test "the marks that are used but far from usual are listed, and no other line i
 
   heading = if section.is_empty() { "" } else { "\nUsed, but far from the usual height:\n" }
   expect printed == rest + heading + section
+}
+
+test "a mark that's far from usual is quoted safely, with the first of its child's born lines" {
+  list = "A\u{1b}l\t2020-06-01\t80\na\u{1b}L, 2015-06-01, born\nA\u{1b}l, 1 Jun 2015, born"
+  expect write(family_of(list), :inches).ends_with(
+    "\n  line 1: A\u{fffd}l  2020-06-01  80\n"
+      + "    the usual is 43.0 in at that age: check this, and the birth date on line 2\n"
+  )
+}
+
+test "a mark is compared with the usual height before either is rounded" {
+  (height, is_far) = each(("39.599", true), ("39.6", false), ("59.4", false), ("59.401", true))
+  printed = write(family_of("Al, 2015-06-01, born\nAl, 2015-06-01, {height}"), each(Units.all))
+  expect printed.contains("far from the usual") == is_far
 }
 
 // Ann's dates around her fifth birthday, each with the first and last days that it stands for.
@@ -363,7 +378,8 @@ fn expect_true_reasons(choices: [Choice], units: Units) {
     "{row.name.name}, {row.date}, {value}"
   })
 
-  printed = write(family_of(list.join("\n")), units).lines().map(line => copy line)
+  report = samples.without_outliers(write(family_of(list.join("\n")), units))
+  printed = report.lines().map(line => copy line)
   notices = rows.map(row => printed.find("  line {row.line}: {list[row.line - 1]}"))
   for row in rows {
     at = notices[row.line - 1] else continue

@@ -1,0 +1,71 @@
+// Finds the marks that are used, but are far enough from a typical height to be worth checking.
+import unicode
+import ./entries { Entry }
+import ./growth { Child, Measurement }
+import ./heights { Height }
+import ./typical
+
+// The slip may be in the birth date, so it has the child's first `born` line too.
+pub data Outlier { entry: Entry, usual: Height, birth_line: Int }
+
+// They're in the order of the list.
+pub fn find(list: [Entry], children: [Child]) -> List<Outlier> {
+  claim are_just_the_far_marks(result, list, children)
+
+  var by_line = Map<Int, (Height, Int)>()
+  for done, child in children {
+    invariant every line: Int { by_line.has(line) == uses_far_mark(children[..done], line) }
+
+    birth_line = first_birth_line(child, list)
+    for at, mark in child.marks {
+      invariant every line: Int {
+        by_line.has(line)
+          == (uses_far_mark(children[..done], line) or has_far_mark(child.marks[..at], line))
+      }
+
+      usual = typical.height(mark.age)
+      if not (80 * usual <= 100 * mark.height <= 120 * usual) {
+        by_line[mark.line] = (usual, birth_line)
+      }
+    }
+  }
+
+  list.filter_map(entry => {
+    (usual, birth_line) = try by_line.get(entry.line)
+    Outlier { entry, usual, birth_line }
+  })
+}
+
+fn first_birth_line(child: Child, list: [Entry]) -> Int {
+  key = unicode.name_key(child.name)
+  born = list.first_where(
+    entry => entry.content is :birth(birth) and unicode.name_key(birth.name) == key
+  )
+  born?.line else panic("every child has a born line")
+}
+
+pub spec fn are_just_the_far_marks(found: [Outlier], list: [Entry], children: [Child]) -> Bool {
+  opaque
+
+  (every outlier in found {
+    list.has(outlier.entry) and uses_far_mark(children, outlier.entry.line)
+  })
+    and every entry in list {
+      if uses_far_mark(children, entry.line) {
+        any outlier in found { outlier.entry == entry }
+      }
+    }
+}
+
+spec fn uses_far_mark(children: [Child], line: Int) -> Bool {
+  any child in children { has_far_mark(child.marks, line) }
+}
+
+spec fn has_far_mark(marks: [Measurement], line: Int) -> Bool {
+  any mark in marks { mark.line == line and is_far(mark) }
+}
+
+// It's more than a fifth away from the typical height on its day.
+spec fn is_far(mark: Measurement) -> Bool {
+  5 * (mark.height - typical.height(mark.age)).abs() > typical.height(mark.age)
+}

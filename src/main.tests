@@ -777,3 +777,8 @@ test "80% and 120% of the usual height aren't far from it, but any further is" w
     """
   expect_report(marks, expected)
 }
+
+test "all of a child's quarterly marks are used" with scenarios {
+  expected = "Maya: used 45 marks, from 2012-03-14 to 2023-03-14\n\nNothing was set aside.\n"
+  expect_report(samples.quarterly(), expected)
+}

@@ -156,6 +156,14 @@ test "a pencil mark has a label if there's room, and always a tooltip" {
   expect screen.tooltip("mark-11") == "Ann, 2015-02-01, 108.5 cm"
 }
 
+test "a child who's measured often still gets labels" {
+  movie = Movie(family_of(samples.quarterly()).children, each(Alignment.all), :cm)
+  screen = play(movie)
+  labels =
+    movie.children[0].marks.flat_map(mark => screen.words("mark-{mark.line}", movie.reel.length))
+  expect labels.size == 16
+}
+
 test "a loose mark is dotted, with a ~ in its label and the parent's words in its tooltip" {
   (alignment, labels) =
     each((Alignment.date, "~Jul '17, Jan '19, ~Aug '20"), (Alignment.age, "~7.5 y, 9.0 y, ~10.6 y"))

@@ -83,3 +83,19 @@ pub const siblings = """
   Ben, 2023-01-01, 148
   Ben, 2024-12-01, 160
   """
+
+// Maya, measured every three months from the age of 2 to 13.
+pub fn quarterly() -> Text {
+  heights = """
+    86.8 89.1 91.3 93.4 95.3 97.2 99.1 100.8 102.5 104.2 105.9 107.6 109.2 110.8 112.4
+    113.9 115.4 116.9 118.4 119.9 121.3 122.8 124.2 125.6 127.0 128.4 129.8 131.2 132.6 134.0
+    135.4 136.8 138.2 139.7 141.1 142.6 144.0 145.6 147.1 148.7 150.2 151.7 153.3 154.8 156.2
+    """
+  var text = "Maya, 2010-03-14, born\n"
+  for index, height in heights.words().list() {
+    date = time.Date { year: 2012 + index / 4, month: 3 + index % 4 * 3, day: 14 }
+    text.add("Maya, {date}, {height}\n")
+  }
+
+  text
+}

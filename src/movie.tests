@@ -1,5 +1,5 @@
 import ./player { Player }
-import ./samples { Kids, Line, family_of, siblings }
+import ./samples { Crowd, Kids, Line, family_of, siblings }
 
 fn play(movie: Movie) -> Player { Player(movie.svg().xml()) }
 
@@ -162,6 +162,37 @@ test "a child who's measured often still gets labels" {
   labels =
     movie.children[0].marks.flat_map(mark => screen.words("mark-{mark.line}", movie.reel.length))
   expect labels.size == 16
+}
+
+test "any mark has a label just if it's clear of the last one" (
+  crowd: Crowd,
+  alignment: Alignment,
+) {
+  set_time_limit(120s)
+  movie = Movie(family_of(samples.list_of_crowd(crowd)).children, alignment, :cm)
+  screen = play(movie)
+  for child in movie.children {
+    var labeled = F64.infinity()
+    for mark in child.marks {
+      level = screen.level_of_mark(mark.line)
+      has_label = screen.words("mark-{mark.line}", movie.reel.length).size == 1
+      expect has_label == (labeled - level >= 10.0)
+      if has_label { labeled = level }
+    }
+  }
+}
+
+test "no label touches another, a pencil line or the door" (crowd: Crowd, alignment: Alignment) {
+  set_time_limit(120s)
+  movie = Movie(family_of(samples.list_of_crowd(crowd)).children, alignment, :cm)
+  screen = play(movie)
+  marks = movie.children.flat_map(child => copy child.marks)
+  labels = marks.flat_map(mark => screen.areas(mark.line, "text"))
+  lines = marks.flat_map(mark => screen.areas(mark.line, "path"))
+  for at, label in labels {
+    expect not (labels[..at] + lines).any(other => other.touches(label))
+    expect label.left > 216.0  // The door ends here.
+  }
 }
 
 test "a loose mark is dotted, with a ~ in its label and the parent's words in its tooltip" {

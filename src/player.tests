@@ -227,6 +227,45 @@ pub fn Player.level_of_tick(self, label: Str) -> F64 {
   numbers_in(attribute(@nodes[text - 1].tag, "d"))[1]
 }
 
+// Part of the picture, in pixels.
+pub data Area { left: F64, top: F64, right: F64, bottom: F64 }
+
+pub fn Area.touches(self, other: Area) -> Bool {
+  @left <= other.right and other.left <= @right and @top <= other.bottom and other.top <= @bottom
+}
+
+// The areas of one kind of element in a pencil mark: `text` for its label, or `path` for its line.
+pub fn Player.areas(self, line: Int, kind: Str) -> List<Area> {
+  @all_inside("mark-{line}", kind).map(index => @area_of(index))
+}
+
+fn Player.area_of(self, index: Size) -> Area {
+  node = @nodes[index]
+  if node.tag.name == "path" {
+    [x, y, length] = numbers_in(attribute(node.tag, "d")) else panic("it's a level line")
+    edge = number(attribute(node.tag, "stroke-width")) / 2.0
+    return Area { left: x - edge, top: y - edge, right: x + length + edge, bottom: y + edge }
+  }
+
+  (x, y) = (number(attribute(node.tag, "x")), number(attribute(node.tag, "y")))
+  size = number(@style(index, "font-size", 0s) else panic("it has a size"))
+  width = size * node.text.char_list().sum(char => ems(char))
+  left = match @style(index, "text-anchor", 0s) else "start" {
+    "start" => x
+    "middle" => x - width / 2.0
+    else => x - width
+  }
+
+  Area { left, top: y - size, right: left + width, bottom: y + 0.24 * size }
+}
+
+// A label's characters are no wider than this in Verdana or DejaVu Sans.
+table ems(char: Char) -> F64 {
+  ' ' or '.' or '\'' => 0.37
+  '~' or 'A'..='Z'   => 0.87
+  else               => 0.64
+}
+
 // When each banner comes and goes, with its words.
 pub data Banner { start: Duration, end: Duration, words: Text }
 

@@ -70,6 +70,28 @@ pub fn list_of_kids(kids: [Kid]) -> Text {
   text
 }
 
+// Generated children who are measured every month from the age of 11. Each step is a gain of 7 mm
+// times that many, and whether the mark has only its month.
+pub type Gain = Int where 0 <= it <= 3
+pub type Steps = List<(Gain, Bool)> where 1 <= it.size <= 16
+pub type Crowd = List<Steps> where 1 <= it.size <= 3
+
+pub fn list_of_crowd(crowd: [Steps]) -> Text {
+  var text = ""
+  for place, steps in crowd {
+    text.add("Child {place}, 2009-01-01, born\n")
+    var millimeters = 1400
+    for index, (gain, is_loose) in steps {
+      date = time.Date { year: 2020 + index / 12, month: 1 + index % 12, day: 1 }
+      written = if is_loose { "{date.year_month()}" } else { "{date}" }
+      millimeters += 7 * gain
+      text.add("Child {place}, {written}, {millimeters} mm\n")
+    }
+  }
+
+  text
+}
+
 // Ben is two years younger than Ann. He passes her in 2024, and age for age, as a toddler.
 pub const siblings = """
   Ann, 2010-01-01, born

@@ -58,26 +58,44 @@ for (const mark of svg.querySelectorAll('[id^=mark-]')) {
   const start = mark.querySelector('animate').getAttribute('keyTimes').split(';')[1];
   atMarks[mark.id.slice(5)] = frame(start * length + 0.0005);
 }
-document.body.innerHTML = '<pre></pre>';
-document.querySelector('pre').textContent = JSON.stringify([frames, atMarks]);
+const result = [frames, atMarks];
 """
 
 
-def play(alignment):
-    Path("marks").write_text(LIST)
+# Three children whose marks are close together. Some are loose, which makes the widest labels.
+CROWD = "".join(
+    f"{name}, {born}-01-01, born\n" + "".join(
+        f"{name}, {year}-{month:02}{'' if month in (3, 5) else '-01'}, {height + step * gain:.1f}\n"
+        for step, (year, month) in enumerate((year, month) for year in range(2018, 2024) for month in (3, 5, 9)))
+    for name, born, height, gain in [("Al", 1900, 160, 1.9), ("Bo", 2007, 150, 1.5), ("Cy", 2007, 150, 1.1)]
+) + "Wilhelmina Woo, 2023-01-01, born\nWilhelmina Woo, 2023-01-01, 28\n"
+
+# The boxes of the pencil lines, and of the labels and names beside them, on the finished doorframe.
+BOXES = """
+const svg = document.querySelector('svg');
+svg.pauseAnimations();
+svg.setCurrentTime(parseFloat(svg.querySelector('animate').getAttribute('dur')) - 1);
+const boxes = selector => [...svg.querySelectorAll(selector)].map(node => node.getBoundingClientRect());
+const result = [boxes('[id^=mark-] path'), boxes('[font-size="8"] text')];
+"""
+
+
+def play(marks, alignment, measure):
+    Path("marks").write_text(marks)
     subprocess.run([os.environ["PROGRAM"], "marks", "--by", alignment, "-o", "movie.svg"], check=True)
     ElementTree.parse("movie.svg")  # Opened by itself, it has to be valid XML.
     page = Path("page.html")
-    script = "onload = () => setTimeout(() => {" + MEASURE + "})"  # The movie starts after loading.
+    show = "document.body.innerHTML = '<pre></pre>'; document.body.firstChild.append(JSON.stringify(result))"
+    script = "onload = () => setTimeout(() => {" + measure + show + "})"  # The movie starts after loading.
     page.write_text(f"<meta charset=utf-8>{Path('movie.svg').read_text()}<script>{script}</script>")
     command = ["chromium", "--headless", "--no-sandbox", "--user-data-dir=profile",
-               "--virtual-time-budget=1000", "--dump-dom"]
+               "--window-size=2800,2000", "--virtual-time-budget=1000", "--dump-dom"]
     dom = subprocess.run(command + [page.resolve().as_uri()], capture_output=True, text=True, timeout=120)
     return json.loads(html.unescape(re.search(r"<pre>(\[.*)</pre>", dom.stdout)[1]))
 
 
 def check(alignment):
-    frames, at_marks = play(alignment)
+    frames, at_marks = play(LIST, alignment, MEASURE)
     for line, (place, millimeters) in MARKS.items():
         frame = at_marks[str(line)]
         person = frame["people"][place]
@@ -101,9 +119,21 @@ def check(alignment):
     assert first_with_ben["clock"] == {"date": ["2012", "July"], "age": ["Age 0", "and 0 months"]}[alignment]
 
 
+def touches(a, b):
+    return a["left"] <= b["right"] and b["left"] <= a["right"] and a["top"] <= b["bottom"] and b["top"] <= a["bottom"]
+
+
+def check_labels(alignment):
+    lines, labels = play(CROWD, alignment, BOXES)
+    assert len(lines) == 55 and len(labels) > 4 + 16, (len(lines), len(labels))
+    for at, label in enumerate(labels):
+        assert not any(touches(label, other) for other in labels[:at] + lines), label
+
+
 if not shutil.which("chromium"):
     Path(os.environ["SKIP_FILE"]).write_text("Chromium isn't installed")
     sys.exit(0)
 
-check("date")
-check("age")
+for by in ("date", "age"):
+    check(by)
+    check_labels(by)

@@ -93,7 +93,9 @@
 - An overtaking goes from at least 1 mm behind to at least 1 mm ahead. It pauses the movie for 2.5
   seconds on the day that the lead changes, and is called a guess if either height is one.
 - Every overtaking pauses, even between two guesses, and however large the crowd.
-- A pencil mark has no label if the one before is too close, but it always has a tooltip. A loose
-  mark's line is dotted, its label is `~` and its chosen day's month or age, and its tooltip has the
-  date as written. The key explains dotted lines if there are any.
+- A pencil mark has no label if it's under 10 pixels above that child's last labeled mark, but it
+  always has a tooltip. A label is to the left of its line, so that on the finished doorframe it
+  touches no other label and no pencil line.
+- A loose mark's line is dotted, its label is `~` and its chosen day's month or age, and its tooltip
+  has the date as written. The key explains dotted lines if there are any.
 - A viewer that can't animate shows the last frame.

@@ -15,10 +15,12 @@ const label_height = 10.0
 pub data Column { child: read Child, place: Size, stage: Stage, units: Units }
 
 pub fn Column.draw(self, schedule: Schedule, reel: Reel) -> Html {
-  var drawn = List<Html>()
+  var drawn = List<Html>(), last_label_y = F64.infinity()
   for index, mark in @child.marks {
+    has_label = last_label_y - @stage.y(mark.height) >= label_height
+    if has_label { last_label_y = @stage.y(mark.height) }
     start = schedule.hold(schedule.timeline.day_at(@child, mark.age)).start
-    written = reel.during([Span { start, end: reel.length }], @tick(index, schedule))
+    written = reel.during([Span { start, end: reel.length }], @tick(mark, has_label, schedule))
     writing = reel.during([Span { start, end: start + writing_time }], @pencil(mark))
     if index == 0 {
       drawn.push(reel.during([Span { start, end: reel.length }], @name()))
@@ -28,34 +30,33 @@ pub fn Column.draw(self, schedule: Schedule, reel: Reel) -> Html {
   }
 
   color = animation.css(figure.look_at(@place).shirt)
-  "<g fill='{color}' stroke='{color}' text-anchor='middle' font-size='8'>{drawn}</g>"
+  "<g fill='{color}' stroke='{color}' text-anchor='end' font-size='8'>{drawn}</g>"
 }
 
 // It runs up from the floor, below even a newborn's mark.
 fn Column.name(self) -> Html {
   (x, y) = (@stage.column_x(@place) + 4.0, stage.floor - 10.0)
-  size = stage.font_size(@child.name, 12.0, y - @stage.y(35 * heights.centimeter))
+  top = min(35 * heights.centimeter, @child.marks[0].height - heights.centimeter)
+  size = stage.font_size(@child.name, 12.0, y - @stage.y(top))
   """
     <text transform='translate({x} {y}) rotate(-90)' text-anchor='start' font-size='{size}'
       stroke='none'>{@child.name}</text>
     """
 }
 
-// The label goes under the line, unless the mark before is in the way. The tooltip has it all.
+// The label goes beside the line, where no other line can cross it. The tooltip has it all.
 // A loose mark's day is only our choice, so it mustn't look like one that the parent wrote.
-fn Column.tick(self, index: Size, schedule: Schedule) -> Html {
-  mark = @child.marks[index]
+fn Column.tick(self, mark: Measurement, has_label: Bool, schedule: Schedule) -> Html {
   (x, y) = (@stage.column_x(@place), @stage.y(mark.height))
   date = @child.date_at(mark.age)
-  has_room = index == 0 or @stage.y(@child.marks[index - 1].height) - y >= label_height
   words = match schedule.timeline.alignment {
     :date => "{time.month_names[date.month - 1][..3]} '{(date.year % 100).zero_pad(2)}"
     :age => "{(F64(mark.age) / 365.25).to_fixed(1)} y"
   }
 
   about = if mark.loose is none { "" } else { "~" }
-  label: Html = if has_room {
-    "<text x='{x}' y='{y + 8.0}' stroke='none'>{about}{words}</text>"
+  label: Html = if has_label {
+    "<text x='{x - 19.0}' y='{y + 3.0}' stroke='none'>{about}{words}</text>"
   } else {
     ""
   }

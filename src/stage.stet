@@ -9,7 +9,7 @@ pub const ink = "#3a302b"
 
 const door_left = 44.0
 const trim = 20.0
-const column_width = 38.0
+const column_width = 80.0  // A pencil line, with room to its left for a label such as `~May '20`.
 pub const place_width = 176.0
 const standard_door = 203 * centimeter
 
@@ -44,8 +44,9 @@ pub fn Stage.y(self, level: Height) -> F64 {
 fn Stage.frame_left(self) -> F64 { door_left + 170.0 }
 fn Stage.frame_right(self) -> F64 { @frame_left() + column_width * F64(@places) + 12.0 }
 
+// The middle of a child's pencil lines.
 pub fn Stage.column_x(self, place: Size) -> F64 {
-  @frame_left() + 6.0 + column_width * (F64(place) + 0.5)
+  @frame_left() + column_width * F64(place + 1) - 15.0
 }
 
 pub fn Stage.line_start(self) -> F64 { @frame_right() + 70.0 }

@@ -782,3 +782,19 @@ test "all of a child's quarterly marks are used" with scenarios {
   expected = "Maya: used 45 marks, from 2012-03-14 to 2023-03-14\n\nNothing was set aside.\n"
   expect_report(samples.quarterly(), expected)
 }
+
+test "marks of equal height are all used" with scenarios {
+  marks = """
+    Maya, 2005-03-14, born
+    Maya, 2020-03-14, 162
+    Maya, 2021-03-14, 164
+    Maya, 2022-03-14, 164
+    """
+  expected = """
+    Maya: used 3 marks, from 2020-03-14 to 2022-03-14
+
+    Nothing was set aside.
+
+    """
+  expect_report(marks, expected)
+}

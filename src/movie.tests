@@ -195,6 +195,18 @@ test "no label touches another, a pencil line or the door" (crowd: Crowd, alignm
   }
 }
 
+test "pointing at a height gives both of its dates, once both marks are made" {
+  list =
+    "Maya, 2005-03-14, born\nMaya, 2020-03-14, 162\nMaya, 2021-03-14, 164\nMaya, 2022-03-14, 164"
+  movie = Movie(family_of(list).children, each(Alignment.all), :cm)
+  screen = play(movie)
+  (x, y) = (movie.stage.column_x(0), screen.level_of_mark(3))
+  between = movie.time_at(0, movie.children[0].marks[1].age + 100)
+  expect screen.point_at([2, 3, 4], x, y, between) == "Maya, 2021-03-14, 164.0 cm"
+  expect screen.point_at([2, 3, 4], x, y, movie.reel.length)
+    == "Maya, 2021-03-14, 2022-03-14, 164.0 cm"
+}
+
 test "a loose mark is dotted, with a ~ in its label and the parent's words in its tooltip" {
   (alignment, labels) =
     each((Alignment.date, "~Jul '17, Jan '19, ~Aug '20"), (Alignment.age, "~7.5 y, 9.0 y, ~10.6 y"))

@@ -239,6 +239,30 @@ pub fn Player.areas(self, line: Int, kind: Str) -> List<Area> {
   @all_inside("mark-{line}", kind).map(index => @area_of(index))
 }
 
+// The tooltip of the topmost shape at a point, among those of these pencil marks. Pointing goes
+// through the gaps of a dotted line, and through a shape with no paint unless it asks not to.
+pub fn Player.point_at(self, lines: [Int], x: F64, y: F64, at: Duration) -> Text? {
+  point = Area { left: x, top: y, right: x, bottom: y }
+  shapes = lines.flat_map(
+    line => ["path", "text", "rect"].flat_map(kind => @all_inside("mark-{line}", kind))
+  )
+  for index in reverse shapes.sorted() {
+    area = @area_of(index)
+    if not area.touches(point) or not @is_displayed(index, at) { continue }
+    tag = @nodes[index].tag
+    if tag.get("fill") == "none" and tag.get("pointer-events") != "all" { continue }
+    if tag.get("stroke-dasharray") is some(dashes) {
+      along = (x - area.left) / numbers_in(dashes).sum()
+      if along - along.floor() > 0.5 { continue }
+    }
+
+    title = @nodes[@parent_of(index)..].first_where(node => node.tag.name == "title")
+    return title?.text
+  }
+
+  none
+}
+
 fn Player.area_of(self, index: Size) -> Area {
   node = @nodes[index]
   if node.tag.name == "path" {
@@ -248,6 +272,11 @@ fn Player.area_of(self, index: Size) -> Area {
   }
 
   (x, y) = (number(attribute(node.tag, "x")), number(attribute(node.tag, "y")))
+  if node.tag.name == "rect" {
+    (width, height) = (number(attribute(node.tag, "width")), number(attribute(node.tag, "height")))
+    return Area { left: x, top: y, right: x + width, bottom: y + height }
+  }
+
   size = number(@style(index, "font-size", 0s) else panic("it has a size"))
   width = size * node.text.char_list().sum(char => ems(char))
   left = match @style(index, "text-anchor", 0s) else "start" {

@@ -207,6 +207,40 @@ test "pointing at a height gives both of its dates, once both marks are made" {
     == "Maya, 2021-03-14, 2022-03-14, 164.0 cm"
 }
 
+test "any part of a finished line or label gives all of its height's dates" (crowd: Crowd) {
+  set_time_limit(120s)
+  list = samples.list_of_crowd(crowd)
+  rows = list.lines().map(line => line.split_text(", ").list())
+  movie = Movie(family_of(list).children, :date, :cm)
+  screen = play(movie)
+  for child in movie.children {
+    lines = child.marks.map(mark => mark.line)
+    for mark in child.marks {
+      own = rows[mark.line - 1]
+      dates = rows.filter(row => row[0] == own[0] and row[2] == own[2]).map(row => row[1])
+      expected = "{own[0]}, {dates.join(", ")}, {(F64(mark.height) / 1e4).to_fixed(1)} cm"
+      for area in screen.areas(mark.line, "path") + screen.areas(mark.line, "text") {
+        for x in [area.left + 1.0, area.left + 3.0, area.right - 1.0] {
+          y = (area.top + area.bottom) / 2.0
+          expect screen.point_at(lines, x, y, movie.reel.length) == expected
+        }
+      }
+    }
+  }
+}
+
+test "hundreds of equal heights take no more room than different ones, give or take a tenth" {
+  [equal, rising] = [0, 1].map(gain => {
+    marks = List.filled_by(600, at => {
+      "Al, {time.Date.from_day_number(10 * at)}, {1_600 + gain * at / 2}.{gain * at % 2 * 5} mm"
+    })
+
+    draw(family_of("Al, 1940-01-01, born\n{marks.join("\n")}").children, :date, :cm)
+  }) else panic("there are two")
+
+  expect equal.count("id='mark-") == 600 and equal.size * 10 < rising.size * 11
+}
+
 test "a loose mark is dotted, with a ~ in its label and the parent's words in its tooltip" {
   (alignment, labels) =
     each((Alignment.date, "~Jul '17, Jan '19, ~Aug '20"), (Alignment.age, "~7.5 y, 9.0 y, ~10.6 y"))

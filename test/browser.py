@@ -79,6 +79,35 @@ const boxes = selector => [...svg.querySelectorAll(selector)].map(node => node.g
 const result = [boxes('[id^=mark-] path'), boxes('[font-size="8"] text')];
 """
 
+# A solid line under a dotted one, the reverse, and a dotted one alone. The lines are out of order.
+PLATEAUS = """\
+Maya, 2005-03-14, born
+Maya, Mar 2022, 164
+Maya, 2021-03-14, 1.64 m
+Maya, 2020-03-14, 158
+Maya, age 14, 158
+Maya, 2017, 150
+"""
+
+# For each mark's line, the tooltips that pointing gives all along its pencil line and its label.
+TOOLTIPS = """
+const svg = document.querySelector('svg'), found = {};
+svg.pauseAnimations();
+svg.setCurrentTime(parseFloat(svg.querySelector('animate').getAttribute('dur')) - 1);
+const tooltipOf = node => node.querySelector(':scope > title')?.textContent ?? tooltipOf(node.parentNode);
+for (const mark of svg.querySelectorAll('[id^=mark-]')) {
+  const tooltips = new Set();
+  for (const shape of mark.querySelectorAll('path, text')) {
+    const box = shape.getBoundingClientRect();
+    for (let x = box.left + 1; x < box.right - 1; x++) {
+      tooltips.add(tooltipOf(document.elementFromPoint(x, box.top + box.height / 2)));
+    }
+  }
+  found[mark.id.slice(5)] = [...tooltips];
+}
+const result = [found];
+"""
+
 
 def play(marks, alignment, measure):
     Path("marks").write_text(marks)
@@ -130,6 +159,12 @@ def check_labels(alignment):
         assert not any(touches(label, other) for other in labels[:at] + lines), label
 
 
+def check_tooltips(alignment):
+    [found] = play(PLATEAUS, alignment, TOOLTIPS)
+    top, middle = ["Maya, 2021-03-14, Mar 2022, 164.0 cm"], ["Maya, age 14, 2020-03-14, 158.0 cm"]
+    assert found == {"2": top, "3": top, "4": middle, "5": middle, "6": ["Maya, 2017, 150.0 cm"]}, found
+
+
 if not shutil.which("chromium"):
     Path(os.environ["SKIP_FILE"]).write_text("Chromium isn't installed")
     sys.exit(0)
@@ -137,3 +172,4 @@ if not shutil.which("chromium"):
 for by in ("date", "age"):
     check(by)
     check_labels(by)
+    check_tooltips(by)

@@ -29,6 +29,7 @@
 14. Making room for an exact mark never costs a used mark, or moves one outside its period.
 15. The section "Used, but far from the usual height" has every used mark outside 80% to 120% of the
     typical height on its day, and no other line.
+16. Pointing at a height on the finished doorframe gives all of that child's dates for it.
 
 ## Other rules
 - Each child needs a `born` line. A child without one isn't drawn, and their marks are set aside
@@ -96,6 +97,8 @@
 - A pencil mark has no label if it's under 10 pixels above that child's last labeled mark, but it
   always has a tooltip. A label is to the left of its line, so that on the finished doorframe it
   touches no other label and no pencil line.
+- Once a child's last mark at exactly one height is made, that height's line and label give all its
+  dates, earliest first. Until then, each mark gives its own.
 - A loose mark's line is dotted, its label is `~` and its chosen day's month or age, and its tooltip
   has the date as written. The key explains dotted lines if there are any.
 - A viewer that can't animate shows the last frame.

@@ -15,22 +15,29 @@ const label_height = 10.0
 pub data Column { child: read Child, place: Size, stage: Stage, units: Units }
 
 pub fn Column.draw(self, schedule: Schedule, reel: Reel) -> Html {
-  var drawn = List<Html>(), last_label_y = F64.infinity()
-  for index, mark in @child.marks {
-    has_label = last_label_y - @stage.y(mark.height) >= label_height
-    if has_label { last_label_y = @stage.y(mark.height) }
-    start = schedule.hold(schedule.timeline.day_at(@child, mark.age)).start
-    written = reel.during([Span { start, end: reel.length }], @tick(mark, has_label, schedule))
-    writing = reel.during([Span { start, end: start + writing_time }], @pencil(mark))
-    if index == 0 {
-      drawn.push(reel.during([Span { start, end: reel.length }], @name()))
+  var drawn: List<Html> = [reel.during([@once_made(@child.marks[0], schedule)], @name())]
+  var last_label_y = F64.infinity()
+  for level in @child.marks.chunks_by(mark => mark.height) {
+    y = @stage.y(level[0].height)
+    has_label = last_label_y - y >= label_height
+    if has_label { last_label_y = y }
+    for index, mark in level {
+      // The last mark at a height is on top, so it speaks for them all.
+      pointing = if index == level.size - 1 { @target(level, has_label) } else { @tooltip([mark]) }
+      shown = @once_made(mark, schedule)
+      written = reel.during([shown], "{pointing}{@tick(mark, has_label and index == 0, schedule)}")
+      writing = reel.during([Span { ..shown, end: shown.start + writing_time }], @pencil(mark))
+      drawn.push("<g id='mark-{mark.line}'>{written}</g>{writing}\n")
     }
-
-    drawn.push("<g id='mark-{mark.line}'>{written}</g>{writing}\n")
   }
 
   color = animation.css(figure.look_at(@place).shirt)
   "<g fill='{color}' stroke='{color}' text-anchor='end' font-size='8'>{drawn}</g>"
+}
+
+fn Column.once_made(self, mark: Measurement, schedule: Schedule) -> Span {
+  start = schedule.hold(schedule.timeline.day_at(@child, mark.age)).start
+  Span { start, end: schedule.length }
 }
 
 // It runs up from the floor, below even a newborn's mark.
@@ -44,7 +51,7 @@ fn Column.name(self) -> Html {
     """
 }
 
-// The label goes beside the line, where no other line can cross it. The tooltip has it all.
+// The label goes beside the line, where no other line can cross it.
 // A loose mark's day is only our choice, so it mustn't look like one that the parent wrote.
 fn Column.tick(self, mark: Measurement, has_label: Bool, schedule: Schedule) -> Html {
   (x, y) = (@stage.column_x(@place), @stage.y(mark.height))
@@ -61,16 +68,28 @@ fn Column.tick(self, mark: Measurement, has_label: Bool, schedule: Schedule) -> 
     ""
   }
 
-  (written, line) = if mark.loose is some(loose) {
-    (loose.words, dotted_line(x - 15.0, y, 30))
-  } else {
-    (date.text(), solid_line(x - 15.0, y, 30))
-  }
+  line = if mark.loose is none { solid_line(x - 15.0, y, 30) } else { dotted_line(x - 15.0, y, 30) }
+  "{line}{label}"
+}
 
-  """
-    <title>{@child.name}, {written}, {heights.show(mark.height, @units)}</title>
-    {line}{label}
-    """
+// `marks` are all of one height.
+fn Column.tooltip(self, marks: [Measurement]) -> Html {
+  dates = marks.map(mark => mark.loose?.words else @child.date_at(mark.age).text())
+  "<title>{@child.name}, {dates.join(", ")}, {heights.show(marks[0].height, @units)}</title>"
+}
+
+// The tooltip for all the marks at one height. Unless that's a single solid line, it comes with
+// unseen boxes, so that pointing at an earlier mark's label or between dots gives it too.
+fn Column.target(self, marks: [Measurement], has_label: Bool) -> Html {
+  if marks is [mark] and mark.loose is none { return @tooltip(marks) }
+  (x, y) = (@stage.column_x(@place), @stage.y(marks[0].height))
+  label: Html = if has_label { unseen_box(x - 59.0, y, 40, label_height) } else { "" }
+  "{@tooltip(marks)}{unseen_box(x - 16.0, y, 32, 1.8)}{label}"
+}
+
+fn unseen_box(left: F64, middle: F64, width: Int, height: F64) -> Html {
+  top = (middle - height / 2.0).round_to(2)
+  "<rect x='{left}' y='{top}' width='{width}' height='{height}' fill='none' stroke='none' pointer-events='all'/>"
 }
 
 fn solid_line(left: F64, y: F64, length: Int) -> Html {

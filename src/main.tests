@@ -798,3 +798,22 @@ test "marks of equal height are all used" with scenarios {
     """
   expect_report(marks, expected)
 }
+
+test "a Turkish name matches its capitals" with scenarios {
+  marks = """
+    Işık, 2010-03-14, born
+    Işık, 2013-03-14, 93.5
+    IŞIK, 2014-08-30, 104
+    İpek, 2012-09-02, born
+    ipek, 2014-08-30, 86
+    IPEK, 2015-09-02, 95
+    """
+  expected = """
+    Işık: used 2 marks, from 2013-03-14 to 2014-08-30
+    İpek: used 2 marks, from 2014-08-30 to 2015-09-02
+
+    Nothing was set aside.
+
+    """
+  expect_report(marks, expected)
+}

@@ -68,7 +68,7 @@
 - Of two marks that would mean shrinking, even by 1 mm, one is set aside.
 - Only one mark is used for a child on one day. A repeat is listed too.
 - A name with two different birth dates isn't drawn, and all of its lines are set aside.
-- Names match whatever their case. Dates such as 5/3/2019 are refused, since they're ambiguous.
+- Dates such as 5/3/2019 are refused, since they're ambiguous.
 - A month's name can be cut to three letters or more. `year` and `month` may have an `s` or not, a
   birthday may have any of `st`, `nd`, `rd` and `th`, and `1 year 18 months` is 30 months. Forms
   that README.md doesn't give, such as `5½ years` and `age 5.5`, can't be read.

@@ -5,3 +5,4 @@ limits src/main.stet
   may read $1, /dev/stdout
   may edit $--out
   only src/animation may use markup.any_html
+  only src/names may use unicode.name_key

@@ -1,9 +1,9 @@
 // Turns the parent's entries into children, and accounts for every entry that isn't used.
 import time
-import unicode
 import ./dates { MarkDate, Period }
 import ./entries { Entry, Flaw, Mark }
 import ./growth { Child, LooseDate, Measurement }
+import ./names
 import ./outliers { Outlier }
 import ./placing { is_on_middle_day }
 import ./screening { Disagreement }
@@ -112,8 +112,8 @@ pub proof fn used_marks_are_matched(entry: Entry, mark: Mark, children: [Child])
 }
 
 pub fn find_child(children: [Child], name: Str) -> read Child? {
-  key = unicode.name_key(name)
-  children.first_where(child => unicode.name_key(child.name) == key)
+  key = names.key(name)
+  children.first_where(child => names.key(child.name) == key)
 }
 
 fn is_used(entry: Entry, children: [Child]) -> Bool {
@@ -173,7 +173,7 @@ fn fit_children(list: [Entry], births: Births, today: time.Date) -> List<Child> 
   for key, given in births.by_name {
     invariant every child in children { is_from(list, child, today) }
     invariant has_nobody_twice(children)
-    invariant every child in children { not _rest.has(unicode.name_key(child.name)) }
+    invariant every child in children { not _rest.has(names.key(child.name)) }
     invariant every done: Text {
       if not _rest.has(done) { is_not_missed(list, done, children, today) }
     }
@@ -199,7 +199,7 @@ fn fit_children(list: [Entry], births: Births, today: time.Date) -> List<Child> 
   children.sorted_by(child => child.born)
 }
 
-// The marks that have a day between birth and today, each on its middle day, by `unicode.name_key`.
+// The marks that have a day between birth and today, each on its middle day, by `names.key`.
 fn dated_marks(list: [Entry], births: Births, today: time.Date) -> Map<Text, List<Measurement>> {
   proved require births.list == list
   claim holds_marks_of(result, list, list, today)
@@ -210,7 +210,7 @@ fn dated_marks(list: [Entry], births: Births, today: time.Date) -> Map<Text, Lis
 
     :mark(mark) = entry.content else continue
     middle = measure(entry.line, mark, births, today) catch _ { continue }  // See why_unused.
-    dated.get_or_insert(unicode.name_key(mark.name), []).push(middle)
+    dated.get_or_insert(names.key(mark.name), []).push(middle)
   }
 
   dated
@@ -219,7 +219,7 @@ fn dated_marks(list: [Entry], births: Births, today: time.Date) -> Map<Text, Lis
 // Puts a mark on the middle day of its period. Fails if it has no day between birth and today.
 fn measure(line: Int, mark: Mark, births: Births, today: time.Date) -> Measurement {
   claim every born: time.DayNumber {
-    if was_born(births.list, unicode.name_key(mark.name), born) {
+    if was_born(births.list, names.key(mark.name), born) {
       if succeeds {
         result.line == line
           and is_placing_of(mark, born, result, today)
@@ -231,7 +231,7 @@ fn measure(line: Int, mark: Mark, births: Births, today: time.Date) -> Measureme
   }
 
   claim if succeeds {
-    any born: time.DayNumber { was_born(births.list, unicode.name_key(mark.name), born) }
+    any born: time.DayNumber { was_born(births.list, names.key(mark.name), born) }
   }
 
   claim if fails Reason(reason) { is_true_of_mark(reason, mark, births.list, today) }
@@ -249,19 +249,19 @@ fn measure(line: Int, mark: Mark, births: Births, today: time.Date) -> Measureme
   Measurement { line, age: period.middle(), height: mark.height, loose }
 }
 
-// The `born` lines of `list`, by `unicode.name_key`.
+// The `born` lines of `list`, by `names.key`.
 type Births { by_name: Map<Text, List<entries.Birth>>, list: ProofOnly<List<Entry>> }
   claim is_index_of(@by_name, @list)
 
 spec fn is_index_of(by_name: Map<Text, List<entries.Birth>>, list: [Entry]) -> Bool {
   (every key, given in by_name {
     given.size > 0 and every birth in given {
-      unicode.name_key(birth.name) == key and says_born(list, key, birth.date.day_number())
+      names.key(birth.name) == key and says_born(list, key, birth.date.day_number())
     }
   })
     and every entry in list {
       if entry.content is :birth(birth) {
-        by_name.get(unicode.name_key(birth.name)) is some(given) and given.has(birth)
+        by_name.get(names.key(birth.name)) is some(given) and given.has(birth)
       }
     }
 }
@@ -274,7 +274,7 @@ fn Births.new(list: [Entry]) -> Births {
     invariant is_index_of(by_name, list[..at])
 
     if entry.content is :birth(birth) {
-      by_name.get_or_insert(unicode.name_key(birth.name), []).push(birth)
+      by_name.get_or_insert(names.key(birth.name), []).push(birth)
     }
   }
 
@@ -282,14 +282,14 @@ fn Births.new(list: [Entry]) -> Births {
 }
 
 fn Births.of(self, name: Str) -> time.Date {
-  claim if succeeds { was_born(@list, unicode.name_key(name), result.day_number()) }
+  claim if succeeds { was_born(@list, names.key(name), result.day_number()) }
   claim every born: Int {
-    if was_born(@list, unicode.name_key(name), born) { succeeds }
+    if was_born(@list, names.key(name), born) { succeeds }
   }
 
-  claim if fails Reason(reason) { is_true_of_name(reason, unicode.name_key(name), @list) }
+  claim if fails Reason(reason) { is_true_of_name(reason, names.key(name), @list) }
 
-  given = @by_name.get(unicode.name_key(name)) else fail Reason.no_birth_date
+  given = @by_name.get(names.key(name)) else fail Reason.no_birth_date
   if given.any(birth => birth.date.day_number() != given[0].date.day_number()) {
     fail Reason.two_birth_dates
   }

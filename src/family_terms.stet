@@ -1,11 +1,11 @@
-// The terms that `review`'s claims are written in. `key` is the `unicode.name_key` of a name, and
+// The terms that `review`'s claims are written in. `key` is the `names.key` of a name, and
 // `born` is a day number.
 part of family
 
 spec fn says_born(list: [Entry], key: Text, born: Int) -> Bool {
   any entry in list {
     entry.content is :birth(birth)
-      and unicode.name_key(birth.name) == key
+      and names.key(birth.name) == key
       and birth.date.day_number() == born
   }
 }
@@ -43,7 +43,7 @@ spec fn says_mark(
   today: time.Date,
 ) -> Bool {
   entry.content is :mark(written)
-    and unicode.name_key(written.name) == key
+    and names.key(written.name) == key
     and mark.line == entry.line
     and is_placing_of(written, born, mark, today)
 }
@@ -75,9 +75,9 @@ spec fn offers_run(
 
 // The child's birth date and marks are the list's, and there's no room for more of its marks.
 spec fn is_from(list: [Entry], child: Child, today: time.Date) -> Bool {
-  offers_run(list, unicode.name_key(child.name), child.born, child.marks, today)
+  offers_run(list, names.key(child.name), child.born, child.marks, today)
     and placing.has_no_twins(child.marks)
-    and uses_enough(list, unicode.name_key(child.name), child.born, child.marks, today)
+    and uses_enough(list, names.key(child.name), child.born, child.marks, today)
 }
 
 // No larger set of a child's marks keeps to the limits, with each on its middle day.
@@ -131,16 +131,14 @@ spec fn is_not_missed(list: [Entry], key: Text, children: [Child], today: time.D
   every born: time.DayNumber {
     if was_born(list, key, born) {
       uses_enough(list, key, born, [], today)
-        or any child in children { unicode.name_key(child.name) == key }
+        or any child in children { names.key(child.name) == key }
     }
   }
 }
 
 spec fn has_nobody_twice(children: [Child]) -> Bool {
   every j in 0..children.size {
-    every i in 0..j {
-      unicode.name_key(children[i].name) != unicode.name_key(children[j].name)
-    }
+    every i in 0..j { names.key(children[i].name) != names.key(children[j].name) }
   }
 }
 
@@ -158,21 +156,21 @@ spec fn is_true_reason(
     :birth(birth) => if reason is :no_usable_marks {
       is_absent(birth.name, children)
     } else {
-      is_true_of_name(reason, unicode.name_key(birth.name), list)
+      is_true_of_name(reason, names.key(birth.name), list)
     }
     :mark(written) => match reason {
       :disagrees(found) => found.mark.loose is none and any child in children {
-        says_mark(entry, unicode.name_key(child.name), child.born, found.mark, today)
+        says_mark(entry, names.key(child.name), child.born, found.mark, today)
           and screening.is_true_of(found, child.marks)
       }
       :repeats(line) => any child in children {
         any mark: Measurement {
-          says_mark(entry, unicode.name_key(child.name), child.born, mark, today)
+          says_mark(entry, names.key(child.name), child.born, mark, today)
             and any twin in child.marks { twin.line == line and placing.are_twins(mark, twin) }
         }
       }
       :no_day_fits => any child in children {
-        unicode.name_key(child.name) == unicode.name_key(written.name) and every mark: Measurement {
+        names.key(child.name) == names.key(written.name) and every mark: Measurement {
           if is_placing_of(written, child.born, mark, today) {
             not placing.would_fit(mark, child.marks)
           }
@@ -184,11 +182,11 @@ spec fn is_true_reason(
 }
 
 spec fn is_absent(name: Text, children: [Child]) -> Bool {
-  every child in children { unicode.name_key(child.name) != unicode.name_key(name) }
+  every child in children { names.key(child.name) != names.key(name) }
 }
 
 spec fn is_true_of_mark(reason: Reason, written: Mark, list: [Entry], today: time.Date) -> Bool {
-  key = unicode.name_key(written.name)
+  key = names.key(written.name)
   match reason {
     :before_birth(born) =>
       was_born(list, key, born.day_number()) and written.date.period(born.day_number()).last < 0
@@ -211,8 +209,7 @@ spec fn is_true_of_mark(reason: Reason, written: Mark, list: [Entry], today: tim
 
 spec fn is_middle_of(written: Mark, mark: Measurement, list: [Entry], today: time.Date) -> Bool {
   is_on_middle_day(mark) and any born: time.DayNumber {
-    was_born(list, unicode.name_key(written.name), born)
-      and is_placing_of(written, born, mark, today)
+    was_born(list, names.key(written.name), born) and is_placing_of(written, born, mark, today)
   }
 }
 

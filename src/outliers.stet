@@ -1,8 +1,8 @@
 // Finds the marks that are used, but are far enough from a typical height to be worth checking.
-import unicode
 import ./entries { Entry }
 import ./growth { Child, Measurement }
 import ./heights { Height }
+import ./names
 import ./typical
 
 // The slip may be in the birth date, so it has the child's first `born` line too.
@@ -37,10 +37,8 @@ pub fn find(list: [Entry], children: [Child]) -> List<Outlier> {
 }
 
 fn first_birth_line(child: Child, list: [Entry]) -> Int {
-  key = unicode.name_key(child.name)
-  born = list.first_where(
-    entry => entry.content is :birth(birth) and unicode.name_key(birth.name) == key
-  )
+  key = names.key(child.name)
+  born = list.first_where(entry => entry.content is :birth(birth) and names.key(birth.name) == key)
   born?.line else panic("every child has a born line")
 }
 

@@ -95,7 +95,7 @@ proof fn fits_on_no_day(
   today: time.Date,
 ) {
   require list.has(entry), entry.content == :mark(written), is_from(list, child, today)
-  require unicode.name_key(child.name) == unicode.name_key(written.name)
+  require names.key(child.name) == names.key(written.name)
   require is_placing_of(written, child.born, middle, today),
     not placing.has_twin(middle, child.marks)
   claim every mark: Measurement {
@@ -131,7 +131,7 @@ proof fn lines_are_used_once(list: [Entry], children: [Child], today: time.Date)
     every mark in child.marks {
       every entry in list {
         if entry.line == mark.line {
-          says_mark(entry, unicode.name_key(child.name), child.born, mark, today)
+          says_mark(entry, names.key(child.name), child.born, mark, today)
         }
       }
     }

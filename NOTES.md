@@ -1,10 +1,7 @@
 # Notes
 
 ## Open questions
-- The ticket for `--put-back` wants every date as a bare `2019-03-05`, to copy onto the wood. For a
-  loose mark, that would show our chosen day as though you'd written it, against rule 10. So those
-  lines say `about 2014-08-16`, as the summary does. Is that what you want on the wood, or would you
-  rather have your own words, such as `Aug 2014`? A list can't be read with `about` in a date.
+None.
 
 ## Rules that must always hold
 1. On the date of a mark that was accepted, my child's figure is exactly that tall. A loose mark
@@ -36,6 +33,8 @@
   with that reason. No birth date is ever made up.
 - A mark's period leaves out days before birth or after today. An exact date, which includes
   `5th birthday`, is a period of one day. A loose date stays loose even if only one day is left.
+- Today is the date at UTC+14, the time zone that's furthest ahead, so that no mark from today is in
+  the future. A loose mark's chosen day can therefore be your tomorrow.
 - If a month lacks the day of birth, an age is reached on the 1st of the next.
 - The limits on one mark: it isn't past the age of 125, or under 55% or over 145% of a typical
   height for that age.

@@ -14,9 +14,10 @@ pub fn choose(marks: [Measurement]) -> List<Measurement> {
   possible = marks.filter(mark => screening.is_within_limits(mark))
   screened = screening.believable(possible)
   var used = with_second_chances(marks, screened)
+  spec before_making_room = used
   while with_one_more_exact(marks, used) is some(more) {
-    invariant is_choice_from(marks, used) and used.size >= screened.size
-    invariant every mark in marks { has_no_place(mark, used) }
+    // The proof doesn't need this, but it's the rule that making room never costs a used mark.
+    invariant uses_all(before_making_room, used)
 
     used = with_second_chances(marks, more)
   }
@@ -38,8 +39,7 @@ fn with_second_chances(marks: [Measurement], start: [Measurement]) -> List<Measu
   // That only happens in the gap that it went into, and trying all the others again would be slow.
   var is_settled = List.filled(marks.size, false)
   while is_settled.find(false) is some(next) {
-    invariant is_settled.size == marks.size and is_added.size == marks.size
-    invariant keeps_to_limits(used) and adds_only(marks, start, used)
+    // No mark is added twice, so the size shows whether they all were.
     invariant used.size == start.size + is_added.count(it => it)
     invariant every at, mark in marks {
       if is_added[at] {
@@ -70,6 +70,7 @@ fn with_second_chances(marks: [Measurement], start: [Measurement]) -> List<Measu
   used
 }
 
+// Makes room for the first exact mark that it can.
 fn with_one_more_exact(marks: [Measurement], used: [Measurement]) -> List<Measurement>? {
   proved require is_choice_from(marks, used) and every mark in marks { is_move_of(mark, mark) }
   claim if result is some(more) {

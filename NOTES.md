@@ -26,7 +26,8 @@ None.
 14. Making room for an exact mark never costs a used mark, or moves one outside its period.
 15. The section "Used, but far from the usual height" has every used mark outside 80% to 120% of the
     typical height on its day, and no other line.
-16. Pointing at a height on the finished doorframe gives all of that child's dates for it.
+16. Pointing at a height on the finished doorframe gives all of that child's dates for it, unless a
+    mark of nearly equal height covers it.
 
 ## Other rules
 - Each child needs a `born` line. A child without one isn't drawn, and their marks are set aside

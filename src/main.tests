@@ -817,3 +817,148 @@ test "a Turkish name matches its capitals" with scenarios {
     """
   expect_report(marks, expected)
 }
+
+test "rows that are pasted from a spreadsheet, with its headings and a comment" with scenarios {
+  rows = [
+    "\u{feff}Name\tDate\tHeight",
+    "# left of the fridge",
+    "Al, Jr.\t2015-06-01\tborn",
+    "",
+    "Al, Jr.\t2020-06-01\t110",
+    "#2\t2020-06-01\t95",
+    "Al, Jr.\t2021-06-01\t116,5",
+    "Al, Jr.\t1 Jun 2022\t122",
+  ]
+
+  expected = """
+    Al, Jr.: used 2 marks, from 2020-06-01 to 2022-06-01
+
+    Set aside 2 lines, to check before you paint:
+      line 6: #2  2020-06-01  95
+        a name can't start with #: leave it off, or put a space after it to make a comment
+      line 7: Al, Jr.  2021-06-01  116,5
+        can't read the height: write it as 104.5 cm, 41 1/8 in or 3 ft 5 in
+
+    """
+  expect_report(rows.join("\r\n") + "\r\n", expected)
+}
+
+test "birth dates that can't be used, and lines that lack a column" with scenarios {
+  marks = """
+    Ann, 2015-06-01, born
+    Ann, 2020-06-01, 110
+    Ben, 2012-01-01, born
+    Ben, 2013-01-01, born
+    Ben, 2018-01-01, 112
+    Al, 1880-01-01, born
+    Al, 2010-01-01, 170
+    , 2021-06-01, 116
+    Ann, 2021-06-01
+    """
+  expected = """
+    Ann: used 1 mark, on 2020-06-01
+
+    Set aside 7 lines, to check before you paint:
+      line 3: Ben, 2012-01-01, born
+        this name has more than one birth date
+      line 4: Ben, 2013-01-01, born
+        this name has more than one birth date
+      line 5: Ben, 2018-01-01, 112
+        this name has more than one birth date
+      line 6: Al, 1880-01-01, born
+        this name has no marks that can be used
+      line 7: Al, 2010-01-01, 170
+        dated more than a lifetime after their birth
+      line 8: , 2021-06-01, 116
+        there's no name
+      line 9: Ann, 2021-06-01
+        expected a name, a date and a height, with commas between them
+
+    """
+  expect_report(marks, expected)
+}
+
+test "only a slip that's between two used marks gets a suggested height" with scenarios {
+  marks = """
+    Ann, 2015-06-01, born
+    Ann, 2020-06-01, 110
+    Ann, 2021-06-01, 116
+    Ann, 2022-06-01, 122
+    Ann, 2026-06-01, 123
+    Ann, 2020-05-02, 119
+    Ann, 6th birthday, 45
+    """
+  expected = """
+    Ann: used 3 marks, from 2020-06-01 to 2022-06-01
+
+    Set aside 3 lines, to check before you paint:
+      line 5: Ann, 2026-06-01, 123
+        too little growth, as line 4 says 122.0 cm 1,461 days earlier
+      line 6: Ann, 2020-05-02, 119
+        they'd have shrunk, as line 2 says 110.0 cm 30 days later
+      line 7: Ann, 6th birthday, 45
+        too far from the usual 115.4 cm at that age: check the units and the year (the other marks suggest 116.0 cm)
+
+    """
+  expect_report(marks, expected)
+}
+
+test "a report with every section" with scenarios {
+  marks = """
+    Zoë, 2015-06-01, born
+    Ann, 2015-06-01, born
+    ZOË, 1 Jun 2015, born
+    Ann, age 5, 44
+    Zoë, 2020-06-01, 33
+    Zoe, 2021-06-01, 36
+    Ann, 5 years, 44
+    Ann, 2019-06-01, 40
+    Ann, 4th birthday, 40
+    """
+  expected = """
+    Zoë: used 1 mark, on 2020-06-01
+    Ann: used 2 marks, from 2019-06-01 to about 2020-11-30
+
+    Chose a day for 1 mark:
+      line 4: age 5, taken as 2020-11-30
+
+    Set aside 3 lines, to check before you paint:
+      line 6: Zoe, 2021-06-01, 36
+        this name has no birth date: check it, or add a line like `Ann, 2015-06-01, born`
+      line 7: Ann, 5 years, 44
+        repeats line 4
+      line 9: Ann, 4th birthday, 40
+        repeats line 8
+
+    Used, but far from the usual height:
+      line 5: Zoë, 2020-06-01, 33
+        the usual is 43.0 in at that age: check this, and the birth date on line 1
+
+    To pencil back, from the floor up:
+      33.0 in: Zoë, 2020-06-01
+      40.0 in: Ann, 2019-06-01
+      44.0 in: Ann, about 2020-11-30
+
+    """
+  expect_report(marks, expected, "--units inches --put-back")
+}
+
+test "in a folder with two lists, only a movie is ever replaced" with scenarios {
+  ann = "Ann, 2015-06-01, born\nAnn, 2020-06-01, 110\n"
+  ben = "Ben, 2017-06-01, born\nBen, 2020-06-01, 95\n"
+  summary = ": used 1 mark, on 2020-06-01\n\nNothing was set aside.\n"
+  with_tool(() => {
+    write_file("marks", ann)
+    write_file("hall", ben)
+    for out in ["./marks", "hall"] {
+      ran = run_command("marks -o {out}")
+      expect ran.exit_code == 2 and ran.stdout == "" and ran.stderr.contains("overwrite")
+    }
+
+    expect run_command("hall -o movie.svg") == CommandResult { stdout: "Ben{summary}" }
+    expect read_file("movie.svg") == run_command("hall").stdout
+    expect run_command("marks --by age -o movie.svg") == CommandResult { stdout: "Ann{summary}" }
+    expect read_file("movie.svg") == run_command("marks --by age").stdout
+    expect read_file("marks") == ann and read_file("hall") == ben
+  })
+}

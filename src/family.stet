@@ -29,8 +29,8 @@ pub type Reason =
   | too_old
   | impossible_height(Age)
   | disagrees(Disagreement)  // for an exact date
-  | repeats(line: Int)       // for a loose one
   | no_day_fits              // for a loose one
+  | repeats(line: Int)
 
 // No mark can have been made after `today`.
 pub fn review(list: [Entry], today: time.Date) -> Family {
@@ -151,7 +151,10 @@ fn why_unused(entry: Entry, births: Births, children: [Child], today: time.Date)
 
       child = find_child(children, mark.name) else panic("one possible mark makes a child")
       if middle.loose is none {
-        return :disagrees(screening.disagreement(middle, child.marks))
+        // If the used mark is loose, it's only on the same day by our choice.
+        found = screening.disagreement(middle, child.marks)
+        is_repeat = found.kept.loose is none and placing.is_repeat_of(middle, found.kept)
+        return if is_repeat { :repeats(found.kept.line) } else { :disagrees(found) }
       }
 
       if placing.twin_of(middle, child.marks) is some(twin) { return :repeats(twin.line) }

@@ -97,6 +97,10 @@ test "a repeat has the same period, however it's written" {
   expect reasons("Al, 2015-06-30, born\nAl, Jun 2015, 50\nAl, 2015-06-30, 50") == [(2, :repeats(3))]
 }
 
+test "an exact mark that's written twice is a repeat too" {
+  expect reasons("{ann}Ann, 5th birthday, 110") == [(3, :repeats(2))]
+}
+
 test "a limit that's broken on the middle day is the reason, even for a repeat" {
   expect reasons("Al, 2015-01-01, born\nAl, age 0, 28\nAl, age 0, 28")
     == [(3, :impossible_height(182))]

@@ -162,6 +162,7 @@ spec fn is_true_reason(
       :disagrees(found) => found.mark.loose is none and any child in children {
         says_mark(entry, names.key(child.name), child.born, found.mark, today)
           and screening.is_true_of(found, child.marks)
+          and (found.kept.loose is not none or not placing.are_twins(found.mark, found.kept))
       }
       :repeats(line) => any child in children {
         any mark: Measurement {

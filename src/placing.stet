@@ -123,7 +123,11 @@ pub fn twin_of(mark: Measurement, used: [Measurement]) -> read Measurement? {
     not has_twin(mark, used)
   }
 
-  used.first_where(other => other.height == mark.height and other.period() == mark.period())
+  used.first_where(other => is_repeat_of(mark, other))
+}
+
+pub fn is_repeat_of(mark: Measurement, other: Measurement) -> Bool {
+  other.height == mark.height and other.period() == mark.period()
 }
 
 // Moves a mark to the middle one of the days on which it fits. They needn't be in a row.

@@ -134,7 +134,6 @@ fn explain_disagreement(found: Disagreement, units: Units) -> Text {
   days = found.mark.age - found.kept.age
   gap = "{days.abs().with_noun("day", "days")} {if days > 0 { "earlier" } else { "later" }}"
   match found.conflict {
-    :repeated => "repeats {other}"
     :same_day => "{other} says {height} on the same day"
     :shrinks => "they'd have shrunk, as {other} says {height} {gap}"
     :too_fast => "too much growth, as {other} says {height} {gap}"
@@ -144,7 +143,10 @@ fn explain_disagreement(found: Disagreement, units: Units) -> Text {
 
 // Only a height between two accepted marks is offered as a correction, and only for an exact date.
 fn suggestion(listed: SetAside, household: Family, units: Units) -> Text {
-  if listed.reason is :disagrees(Disagreement { conflict: :repeated | :same_day, .. }) { return "" }
+  if listed.reason is :repeats(_) | :disagrees(Disagreement { conflict: :same_day, .. }) {
+    return ""
+  }
+
   :mark(mark) = listed.entry.content else return ""
   if mark.date is :loose(_, _) { return "" }
   child = family.find_child(household.children, mark.name) else return ""

@@ -105,6 +105,21 @@ test "an exact mark that doesn't fit a loose one keeps any suggestion" {
     == "doesn't fit line 5, which says 116.0 cm for Jul 2021"
 }
 
+// Lines 2 and 3 only fit once line 6 has moved, and then line 2 takes today, its only day.
+test "an exact mark isn't said to repeat a loose one, even with the same period and height" {
+  list = """
+    Al, 2016-01-08, born
+    Al, age 11, 148
+    Al, 2027-01-08, 148
+    Al, 2026-12-18, 142.5
+    Al, 2026-12-19, 144
+    Al, Dec 2026, 146
+    """
+  expect write(family_of(list), :cm).ends_with(
+    "  line 3: Al, 2027-01-08, 148\n    doesn't fit line 2, which says 148.0 cm for age 11\n"
+  )
+}
+
 test "a name to pencil back is as safe to print as in the summary" {
   printed = write(family_of("A\u{1b}l, 2015-06-01, born\na\u{1b}L, 2020-06-01, 110"), :cm, true)
   expect printed.starts_with("A\u{fffd}l: used")

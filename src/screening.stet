@@ -60,7 +60,7 @@ pub spec fn is_run_of(run: [Measurement], marks: [Measurement]) -> Bool {
 }
 
 // Why two marks can't both be right.
-pub type Conflict = repeated | same_day | shrinks | too_fast | too_slow
+pub type Conflict = same_day | shrinks | too_fast | too_slow
 
 // Shoes, slouching and a tilted pencil.
 const measuring_error = 2 * centimeter
@@ -88,11 +88,8 @@ fn conflict(earlier: Candidate, later: Candidate) -> Conflict? {
     describes(why, earlier.mark, later.mark)
   }
 
+  if later.mark.age <= earlier.mark.age { return :same_day }
   gain = later.mark.height - earlier.mark.height
-  if later.mark.age <= earlier.mark.age {
-    return if gain == 0 { :repeated } else { :same_day }
-  }
-
   if gain < 0 { return :shrinks }
   if gain > most_gain(earlier, later) { return :too_fast }
   if gain < least_gain(earlier, later) { return :too_slow }
@@ -107,8 +104,7 @@ pub fn can_follow(earlier: Measurement, later: Measurement) -> Bool {
 
 spec fn describes(why: Conflict, earlier: Measurement, later: Measurement) -> Bool {
   match why {
-    :repeated => earlier.age == later.age and earlier.height == later.height
-    :same_day => earlier.age == later.age and earlier.height != later.height
+    :same_day => earlier.age == later.age
     :shrinks => earlier.age < later.age and later.height < earlier.height
     :too_fast => earlier.age < later.age and is_too_fast(earlier, later)
     :too_slow => earlier.age < later.age and is_too_slow(earlier, later)

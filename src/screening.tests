@@ -32,7 +32,7 @@ test "of two marks that shrink, the odder one goes" {
 
 test "two marks on one day" {
   expect doubts([(48, 103), (60, 113), (60, 110), (72, 116)]) == [(2, :same_day, 3)]
-  expect doubts([(60, 110), (60, 110)]) == [(2, :repeated, 1)]
+  expect doubts([(60, 110), (60, 110)]) == [(2, :same_day, 1)]
 }
 
 test "real children who are far from typical keep every mark" {

@@ -128,10 +128,10 @@ fn write_results(household: family.Family, options: Options) {
     io.save_or_print(file, add => add(svg))
   }
 
-  findings = report.write(household, options.units, options.put_back)
+  printed_report = report.write(household, options.units, options.put_back)
   if file is not none {
-    io.write_stdout(findings)
-  } else if Stderr.write(findings) is :failed(reason) {
+    io.write_stdout(printed_report)
+  } else if Stderr.write(printed_report) is :failed(reason) {
     fail io.Error { path: "standard error", reason }
   }
 }

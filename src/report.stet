@@ -1,103 +1,95 @@
 // Tells the parent which marks were used, and which to check against the doorframe.
-import printf
 import ./entries { Entry }
 import ./family { Family, Reason, SetAside }
 import ./growth { Child, Measurement }
 import ./heights { Units }
 import ./outliers { Outlier }
+import ./printout { Item, with_section }
 import ./repenciling { UsedMark }
 import ./screening { Disagreement }
 import ./typical
 
 pub fn write(household: Family, units: Units, put_back: Bool = false) -> Text {
   // Every line that's set aside is in the report, and so is every outlier.
-  claim every listed in household.set_aside { result.contains(notice(listed, household, units)) }
-  claim every outlier in household.outliers { result.contains(warning(outlier, units)) }
+  claim every listed in household.set_aside {
+    result.contains(set_aside_item(listed, household, units).printed())
+  }
+
+  claim every outlier in household.outliers {
+    result.contains(outlier_item(outlier, units).printed())
+  }
 
   // Asking for the marks to pencil back only adds them to the end.
+  claim result.starts_with(standard_report(household, units))
   claim result
     == if put_back {
-      findings(household, units) + marks_to_put_back(household.children, units)
+      with_section(standard_report(household, units), put_back_section(household.children, units))
     } else {
-      findings(household, units)
+      standard_report(household, units)
     }
 
-  report = findings(household, units)
-  if put_back { report + marks_to_put_back(household.children, units) } else { report }
+  report = standard_report(household, units)
+  if put_back {
+    with_section(report, put_back_section(household.children, units))
+  } else {
+    report
+  }
 }
 
-fn findings(household: Family, units: Units) -> Text {
-  claim every listed in household.set_aside { result.contains(notice(listed, household, units)) }
-  claim every outlier in household.outliers { result.contains(warning(outlier, units)) }
+// The sections that don't have to be asked for.
+fn standard_report(household: Family, units: Units) -> Text {
+  claim every listed in household.set_aside {
+    result.contains(set_aside_item(listed, household, units).printed())
+  }
 
-  var report = overview(household)
-  for listed in household.set_aside { report.add(notice(listed, household, units)) }
-  if household.outliers.size > 0 { report.add("\nUsed, but far from the usual height:\n") }
-  for outlier in household.outliers { report.add(warning(outlier, units)) }
-  report
+  claim every outlier in household.outliers {
+    result.contains(outlier_item(outlier, units).printed())
+  }
+
+  var report = with_section("", summary_section(household.children))
+  report = with_section(report, chosen_days_section(household.children))
+  report = with_section(report, set_aside_section(household, units))
+  with_section(report, outliers_section(household.outliers, units))
 }
 
-fn overview(household: Family) -> Text {
-  var lines = household.children.map(child => summary(child))
-  if lines.size > 0 { lines.push("") }
-  lines.append(chosen_days(household.children))
-
-  count = household.set_aside.size
-  lines.push(match count {
-    0 => "Nothing was set aside."
-    else => "Set aside {count.with_noun("line", "lines")}, to check before you paint:"
-  })
-
-  lines.map(line => printf.replace_control_chars(line) + "\n").join("")
+// A heading is left out if there's nothing to go under it.
+fn under(heading: Str, take items: List<Item>) -> List<Item> {
+  if items.is_empty() { [] } else { [Item.plain(heading)] + items }
 }
 
-fn notice(listed: SetAside, household: Family, units: Units) -> Text {
-  // It has the line's number and its reason.
-  claim result.starts_with("  line {listed.entry.line}: ")
-  claim result.ends_with(
-    "\n    {printf.replace_control_chars(explain(listed.reason, units))}"
-      + "{suggestion(listed, household, units)}\n"
-  )
+fn summary_section(children: [Child]) -> List<Item> { children.map(child => summary_item(child)) }
 
-  words = quoted(listed.entry)
-  reason = printf.replace_control_chars(explain(listed.reason, units))
-  "  line {listed.entry.line}: {words}\n    {reason}{suggestion(listed, household, units)}\n"
-}
-
-fn warning(outlier: Outlier, units: Units) -> Text {
-  claim result.starts_with("  line {outlier.entry.line}: ")
-
-  "  line {outlier.entry.line}: {quoted(outlier.entry)}\n"
-    + "    the usual is {heights.show(outlier.usual, units)} at that age: "
-    + "check this, and the birth date on line {outlier.birth_line}\n"
-}
-
-fn quoted(entry: Entry) -> Text { printf.replace_control_chars(without_tabs(entry.text)) }
-
-fn without_tabs(text: Str) -> Text { text.replace("\t", "  ") }
-
-fn summary(child: Child) -> Text {
+fn summary_item(child: Child) -> Item {
   first = day_of(child, child.marks[0])
   last = day_of(child, child.last_mark())
   period = if child.marks.size == 1 { "on {first}" } else { "from {first} to {last}" }
-  "{child.name}: used {child.marks.size.with_noun("mark", "marks")}, {period}"
+  :plain("{child.name}: used {child.marks.size.with_noun("mark", "marks")}, {period}")
 }
 
-// A loose mark's day is only our choice, so it mustn't look like one that the parent wrote.
-fn day_of(child: Child, mark: Measurement) -> Text {
-  "{if mark.loose is none { "" } else { "about " }}{child.date_at(mark.age)}"
-}
-
-// The lines about the loose marks that are used, if there are any.
-fn chosen_days(children: [Child]) -> List<Text> {
+// The loose marks that are used, in the order of the list.
+fn chosen_days_section(children: [Child]) -> List<Item> {
   choices = children.flat_map(child => child.marks.filter_map(mark => {
     words = without_tabs((try mark.loose).words)
-    (mark.line, "  line {mark.line}: {words}, taken as {child.date_at(mark.age)}")
+    (mark.line, "{words}, taken as {child.date_at(mark.age)}")
   }))
 
-  if choices.is_empty() { return [] }
-  heading = "Chose a day for {choices.size.with_noun("mark", "marks")}:"
-  [heading] + choices.sorted_by(choice => choice.0).map(choice => choice.1) + [""]
+  items = choices.sorted_by(((line, _)) => line).map(((line, words)) => Item.cited(line, words))
+  under("Chose a day for {items.size.with_noun("mark", "marks")}:", items)
+}
+
+fn set_aside_section(household: Family, units: Units) -> List<Item> {
+  items = household.set_aside.map(listed => set_aside_item(listed, household, units))
+  if items.is_empty() { return [:plain("Nothing was set aside.")] }
+  under("Set aside {items.size.with_noun("line", "lines")}, to check before you paint:", items)
+}
+
+fn set_aside_item(listed: SetAside, household: Family, units: Units) -> Item {
+  // It has the line's number and its reason.
+  claim result is :doubt(line, _, remark)
+    and line == listed.entry.line
+    and remark == explain(listed.reason, units) + suggestion(listed, household, units)
+
+  doubt_about(listed.entry, explain(listed.reason, units) + suggestion(listed, household, units))
 }
 
 fn explain(reason: Reason, units: Units) -> Text {
@@ -154,13 +146,38 @@ fn suggestion(listed: SetAside, household: Family, units: Units) -> Text {
   " (the other marks suggest {heights.show(height, units)})"
 }
 
-fn marks_to_put_back(children: [Child], units: Units) -> Text {
-  if children.is_empty() { return "" }
-  lines = repenciling.from_the_floor_up(children).map(used => line_to_copy(used, units))
-  "\nTo pencil back, from the floor up:\n{lines.join("")}"
+fn outliers_section(found: [Outlier], units: Units) -> List<Item> {
+  under("Used, but far from the usual height:", found.map(outlier => outlier_item(outlier, units)))
 }
 
-fn line_to_copy(used: UsedMark, units: Units) -> Text {
-  name = printf.replace_control_chars(used.child.name)
-  "  {heights.show(used.mark.height, units)}: {name}, {day_of(used.child, used.mark)}\n"
+fn outlier_item(outlier: Outlier, units: Units) -> Item {
+  claim result is :doubt(line, _, _) and line == outlier.entry.line
+
+  usual = heights.show(outlier.usual, units)
+  doubt_about(
+    outlier.entry,
+    "the usual is {usual} at that age: check this, and the birth date on line {outlier.birth_line}",
+  )
+}
+
+fn put_back_section(children: [Child], units: Units) -> List<Item> {
+  items = repenciling.from_the_floor_up(children).map(used => put_back_item(used, units))
+  under("To pencil back, from the floor up:", items)
+}
+
+fn put_back_item(used: UsedMark, units: Units) -> Item {
+  height = heights.show(used.mark.height, units)
+  :indented("{height}: {used.child.name}, {day_of(used.child, used.mark)}")
+}
+
+fn doubt_about(entry: Entry, take remark: Text) -> Item {
+  :doubt(entry.line, without_tabs(entry.text), remark)
+}
+
+// A tab in a quotation is just a gap, so it shouldn't be shown as a control character.
+fn without_tabs(text: Str) -> Text { text.replace("\t", "  ") }
+
+// A loose mark's day is only our choice, so it mustn't look like one that the parent wrote.
+fn day_of(child: Child, mark: Measurement) -> Text {
+  "{if mark.loose is none { "" } else { "about " }}{child.date_at(mark.age)}"
 }

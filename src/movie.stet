@@ -250,7 +250,7 @@ fn Movie.key(self) -> Html {
   if @children.all(child => child.marks.all(mark => mark.loose is none)) { return guesses }
   """
     <g transform='translate(0 -5)'>{guesses}</g>
-    <g stroke='#6d5c42'>{pencil.dotted_line(25.0, 80.0, 15)}</g>
+    <g stroke='#6d5c42'>{pencil.dotted_line(25.0, 80.0, 15.0)}</g>
     <text x='47' y='84' font-size='13' fill='#6d5c42'>A dotted line is a mark with only a month, a year or an age, so its day is an estimate.</text>
     """
 }

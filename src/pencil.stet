@@ -6,10 +6,15 @@ import ./figure
 import ./growth { Child, Measurement }
 import ./heights { Units }
 import ./schedule { Schedule, Span }
-import ./stage { Stage }
+import ./stage { Stage, label_gap, label_width, line_length }
 
 const writing_time = 500ms
+
+// In pixels. stage.stet has the widths of a column's parts.
 const label_height = 10.0
+const solid_thickness = 1.4
+const dotted_thickness = 1.8
+const line_overhang = 1.0  // A line's round ends stick out by less than this.
 
 // One child's column of marks.
 pub data Column { child: read Child, place: Size, stage: Stage, units: Units }
@@ -35,6 +40,12 @@ pub fn Column.draw(self, schedule: Schedule, reel: Reel) -> Html {
   "<g fill='{color}' stroke='{color}' text-anchor='end' font-size='8'>{drawn}</g>"
 }
 
+fn Column.line_left(self) -> F64 { @stage.column_x(@place) - line_length / 2.0 }
+fn Column.line_right(self) -> F64 { @line_left() + line_length }
+
+// A label goes beside its line, where no other line can cross it.
+fn Column.label_right(self) -> F64 { @line_left() - label_gap }
+
 fn Column.once_made(self, mark: Measurement, schedule: Schedule) -> Span {
   start = schedule.hold(schedule.timeline.day_at(@child, mark.age)).start
   Span { start, end: schedule.length }
@@ -51,10 +62,9 @@ fn Column.name(self) -> Html {
     """
 }
 
-// The label goes beside the line, where no other line can cross it.
 // A loose mark's day is only our choice, so it mustn't look like one that the parent wrote.
 fn Column.tick(self, mark: Measurement, has_label: Bool, schedule: Schedule) -> Html {
-  (x, y) = (@stage.column_x(@place), @stage.y(mark.height))
+  (x, y) = (@line_left(), @stage.y(mark.height))
   date = @child.date_at(mark.age)
   words = match schedule.timeline.alignment {
     :date => "{time.month_names[date.month - 1][..3]} '{(date.year % 100).zero_pad(2)}"
@@ -63,12 +73,17 @@ fn Column.tick(self, mark: Measurement, has_label: Bool, schedule: Schedule) -> 
 
   about = if mark.loose is none { "" } else { "~" }
   label: Html = if has_label {
-    "<text x='{x - 19.0}' y='{y + 3.0}' stroke='none'>{about}{words}</text>"
+    "<text x='{@label_right()}' y='{y + 3.0}' stroke='none'>{about}{words}</text>"
   } else {
     ""
   }
 
-  line = if mark.loose is none { solid_line(x - 15.0, y, 30) } else { dotted_line(x - 15.0, y, 30) }
+  line = if mark.loose is none {
+    solid_line(x, y, line_length)
+  } else {
+    dotted_line(x, y, line_length)
+  }
+
   "{line}{label}"
 }
 
@@ -82,27 +97,34 @@ fn Column.tooltip(self, marks: [Measurement]) -> Html {
 // unseen boxes, so that pointing at an earlier mark's label or between dots gives it too.
 fn Column.target(self, marks: [Measurement], has_label: Bool) -> Html {
   if marks is [mark] and mark.loose is none { return @tooltip(marks) }
-  (x, y) = (@stage.column_x(@place), @stage.y(marks[0].height))
-  label: Html = if has_label { unseen_box(x - 59.0, y, 40, label_height) } else { "" }
-  "{@tooltip(marks)}{unseen_box(x - 16.0, y, 32, 1.8)}{label}"
+  y = @stage.y(marks[0].height)
+  line =
+    unseen_box(@line_left() - line_overhang, @line_right() + line_overhang, y, dotted_thickness)
+  label: Html = if has_label {
+    unseen_box(@label_right() - label_width, @label_right(), y, label_height)
+  } else {
+    ""
+  }
+
+  "{@tooltip(marks)}{line}{label}"
 }
 
-fn unseen_box(left: F64, middle: F64, width: Int, height: F64) -> Html {
+fn unseen_box(left: F64, right: F64, middle: F64, height: F64) -> Html {
   top = (middle - height / 2.0).round_to(2)
-  "<rect x='{left}' y='{top}' width='{width}' height='{height}' fill='none' stroke='none' pointer-events='all'/>"
+  "<rect x='{left}' y='{top}' width='{right - left}' height='{height}' fill='none' stroke='none' pointer-events='all'/>"
 }
 
-fn solid_line(left: F64, y: F64, length: Int) -> Html {
-  "<path d='M{left} {y}h{length}' stroke-width='1.4' stroke-linecap='round'/>"
+fn solid_line(left: F64, y: F64, length: F64) -> Html {
+  "<path d='M{left} {y}h{length}' stroke-width='{solid_thickness}' stroke-linecap='round'/>"
 }
 
-pub fn dotted_line(left: F64, y: F64, length: Int) -> Html {
-  "<path d='M{left} {y}h{length}' stroke-width='1.8' stroke-linecap='round' stroke-dasharray='0.1 3.6'/>"
+pub fn dotted_line(left: F64, y: F64, length: F64) -> Html {
+  "<path d='M{left} {y}h{length}' stroke-width='{dotted_thickness}' stroke-linecap='round' stroke-dasharray='0.1 3.6'/>"
 }
 
 // A pencil at the mark, and a level line from there to the top of the child's head.
 fn Column.pencil(self, mark: Measurement) -> Html {
-  (x, y) = (@stage.column_x(@place) + 15.0, @stage.y(mark.height))
+  (x, y) = (@line_right(), @stage.y(mark.height))
   """
     <path d='M{x} {y}H{@stage.place_x(@place)}' stroke-dasharray='2 4'/>
     <use href='#pencil' x='{x}' y='{y}'/>

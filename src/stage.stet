@@ -9,9 +9,15 @@ pub const ink = "#3a302b"
 
 const door_left = 44.0
 const trim = 20.0
-const column_width = 80.0  // A pencil line, with room to its left for a label such as `~May '20`.
 pub const place_width = 176.0
 const standard_door = 203 * centimeter
+
+// A column of pencil marks has these four parts, from left to right.
+const column_margin = 6.0
+pub const label_width = 40.0  // enough for `~May '20`
+pub const label_gap = 4.0
+pub const line_length = 30.0
+const column_width = column_margin + label_width + label_gap + line_length
 
 pub type Stage {
   pub readonly width: F64,
@@ -44,9 +50,9 @@ pub fn Stage.y(self, level: Height) -> F64 {
 fn Stage.frame_left(self) -> F64 { door_left + 170.0 }
 fn Stage.frame_right(self) -> F64 { @frame_left() + column_width * F64(@places) + 12.0 }
 
-// The middle of a child's pencil lines.
+// The middle of a child's pencil lines, which end where their column does.
 pub fn Stage.column_x(self, place: Size) -> F64 {
-  @frame_left() + column_width * F64(place + 1) - 15.0
+  @frame_left() + column_width * F64(place + 1) - line_length / 2.0
 }
 
 pub fn Stage.line_start(self) -> F64 { @frame_right() + 70.0 }

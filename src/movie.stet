@@ -58,11 +58,7 @@ fn Movie.new(children: [Child], alignment: Alignment, units: Units) -> Movie {
 
 fn Movie.svg(self) -> Html {
   people = List.filled_by(@children.size, place => @person(place))
-  marks = List.filled_by(@children.size, place => {
-    column = pencil.Column { child: @children[place], place, stage: @stage, units: @units }
-    column.draw(@schedule, @reel)
-  })
-
+  marks = List.filled_by(@children.size, place => @column(place).draw())
   """
     <svg id='movie' xmlns='http://www.w3.org/2000/svg' viewBox='0 0 {@stage.width} {stage.height}'
       font-family='Verdana, DejaVu Sans, sans-serif' fill='{stage.ink}'>
@@ -75,6 +71,17 @@ fn Movie.svg(self) -> Html {
     <g id='overtakings'>{@schedule.pauses.map(pause => @announcement(pause))}</g>
     </svg>
     """
+}
+
+fn Movie.column(self, place: Size) -> pencil.Column {
+  pencil.Column {
+    child: @children[place],
+    place,
+    stage: @stage,
+    units: @units,
+    schedule: @schedule,
+    reel: @reel,
+  }
 }
 
 // When a child is between these ages, inclusive.

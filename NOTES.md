@@ -100,5 +100,5 @@ None.
 - Once a child's last mark at exactly one height is made, that height's line and label give all its
   dates, earliest first. Until then, each mark gives its own.
 - A loose mark's line is dotted, its label is `~` and its chosen day's month or age, and its tooltip
-  has the date as written. The key explains dotted lines if there are any.
+  has the date as written. The legend explains dotted lines if there are any.
 - A viewer that can't animate shows the last frame.

@@ -143,7 +143,7 @@ fn why_unused(entry: Entry, births: Births, children: [Child], today: time.Date)
       :no_usable_marks
     }
     :mark(mark) => {
-      middle = measure(entry.line, mark, births, today) catch reason { return reason }
+      middle = put_on_middle_day(entry.line, mark, births, today) catch reason { return reason }
       if middle.age > screening.longest_life { return :too_old }
       if not screening.is_possible(middle.age, middle.height) {
         return :impossible_height(middle.age)
@@ -157,7 +157,10 @@ fn why_unused(entry: Entry, births: Births, children: [Child], today: time.Date)
         return if is_repeat { :repeats(found.kept.line) } else { :disagrees(found) }
       }
 
-      if placing.twin_of(middle, child.marks) is some(twin) { return :repeats(twin.line) }
+      if placing.original_of(middle, child.marks) is some(original) {
+        return :repeats(original.line)
+      }
+
       proof fits_on_no_day(births.list, entry, mark, middle, child, today)
       :no_day_fits
     }
@@ -212,7 +215,9 @@ fn dated_marks(list: [Entry], births: Births, today: time.Date) -> Map<Text, Lis
     invariant holds_marks_of(dated, list[..at], list, today)
 
     :mark(mark) = entry.content else continue
-    middle = measure(entry.line, mark, births, today) catch _ { continue }  // See why_unused.
+
+    // `why_unused` gives the reason for a mark that has no day.
+    middle = put_on_middle_day(entry.line, mark, births, today) catch _ { continue }
     dated.get_or_insert(names.key(mark.name), []).push(middle)
   }
 
@@ -220,7 +225,7 @@ fn dated_marks(list: [Entry], births: Births, today: time.Date) -> Map<Text, Lis
 }
 
 // Puts a mark on the middle day of its period. Fails if it has no day between birth and today.
-fn measure(line: Int, mark: Mark, births: Births, today: time.Date) -> Measurement {
+fn put_on_middle_day(line: Int, mark: Mark, births: Births, today: time.Date) -> Measurement {
   claim every born: time.DayNumber {
     if was_born(births.list, names.key(mark.name), born) {
       if succeeds {

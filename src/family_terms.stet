@@ -76,8 +76,8 @@ spec fn offers_run(
 // The child's birth date and marks are the list's, and there's no room for more of its marks.
 spec fn is_from(list: [Entry], child: Child, today: time.Date) -> Bool {
   offers_run(list, names.key(child.name), child.born, child.marks, today)
-    and placing.has_no_twins(child.marks)
-    and uses_enough(list, names.key(child.name), child.born, child.marks, today)
+    and placing.has_no_repeats(child.marks)
+    and is_full_run(list, names.key(child.name), child.born, child.marks, today)
 }
 
 // No larger set of a child's marks keeps to the limits, with each on its middle day.
@@ -110,12 +110,13 @@ spec fn leaves_out_none_that_fit(
 
   every mark: Measurement {
     if offers(list, key, born, mark, today) {
-      placing.has_twin(mark, used) or not placing.would_fit(mark, used)
+      placing.repeats_any(mark, used) or not placing.would_fit(mark, used)
     }
   }
 }
 
-spec fn uses_enough(
+// What `placing.is_full_choice_from` says of one child's marks, said of the list.
+spec fn is_full_run(
   list: [Entry],
   key: Text,
   born: time.DayNumber,
@@ -130,7 +131,7 @@ spec fn uses_enough(
 spec fn is_not_missed(list: [Entry], key: Text, children: [Child], today: time.Date) -> Bool {
   every born: time.DayNumber {
     if was_born(list, key, born) {
-      uses_enough(list, key, born, [], today)
+      is_full_run(list, key, born, [], today)
         or any child in children { names.key(child.name) == key }
     }
   }
@@ -162,12 +163,14 @@ spec fn is_true_reason(
       :disagrees(found) => found.mark.loose is none and any child in children {
         says_mark(entry, names.key(child.name), child.born, found.mark, today)
           and screening.is_true_of(found, child.marks)
-          and (found.kept.loose is not none or not placing.are_twins(found.mark, found.kept))
+          and (found.kept.loose is not none or not placing.are_repeats(found.mark, found.kept))
       }
       :repeats(line) => any child in children {
         any mark: Measurement {
           says_mark(entry, names.key(child.name), child.born, mark, today)
-            and any twin in child.marks { twin.line == line and placing.are_twins(mark, twin) }
+            and any original in child.marks {
+              original.line == line and placing.are_repeats(mark, original)
+            }
         }
       }
       :no_day_fits => any child in children {
@@ -202,7 +205,7 @@ spec fn is_true_of_mark(reason: Reason, written: Mark, list: [Entry], today: tim
     :impossible_height(age) => any middle: Measurement {
       is_middle_of(written, middle, list, today)
         and middle.age == age
-        and not screening.is_near_typical(age, written.height)
+        and not screening.is_within_height_limits(age, written.height)
     }
     else => is_true_of_name(reason, key, list)
   }

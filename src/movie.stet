@@ -109,7 +109,7 @@ fn Movie.person(self, place: Size) -> Html {
   grown = @reel.transformed(:scale, @height_keys(child), body)
   standing: Html =
     "<g id='figure-{place}' transform='scale({@stage.pixels_per_meter / 1000.0})'>{grown}</g>"
-  present = @reel.during([@lifetime(child)], "{standing}{@labels(place)}")
+  present = @reel.during([@lifetime(child)], "{standing}{@nameplate(place)}")
   "<g id='person-{place}' transform='translate({@stage.place_x(place)} {stage.floor})'>{present}</g>\n"
 }
 
@@ -149,7 +149,7 @@ spec fn is_unmeasured(child: Child, age: Int) -> Bool {
 }
 
 // A child's name, height and age, on the floor in front of them.
-fn Movie.labels(self, place: Size) -> Html {
+fn Movie.nameplate(self, place: Size) -> Html {
   child = @children[place]
   timeline = @schedule.timeline
   height = @ticker(day => captions.height(timeline.stature_on(child, day), @units))
@@ -215,7 +215,7 @@ fn Movie.ticker(self, caption_on: fn(Int) -> Text) -> List<Html> {
   spans.map((text, times) => @reel.during(times, "<text>{text}</text>"))
 }
 
-// The title, the key, and the date or the age that the movie has reached.
+// The title, the legend, and the date or the age that the movie has reached.
 fn Movie.heading(self) -> Html {
   is_by_date = @schedule.timeline.alignment is :date
   title = if is_by_date { "Growing up by the doorframe" } else { "Everyone at the same age" }
@@ -239,7 +239,7 @@ fn Movie.heading(self) -> Html {
   )
   """
     <text x='24' y='44' font-size='26' font-family='Georgia, DejaVu Serif, serif'>{title}</text>
-    {@key()}
+    {@legend()}
     <g id='clock' text-anchor='end'>
     <g transform='translate({@stage.width - 24.0} 48)' font-size='34' font-weight='bold'>{years}</g>
     <g transform='translate({@stage.width - 24.0} 73)' font-size='16' fill='#6d5c42'>{months}</g>
@@ -249,7 +249,7 @@ fn Movie.heading(self) -> Html {
 }
 
 // It explains guesses, and dotted lines if there are any.
-fn Movie.key(self) -> Html {
+fn Movie.legend(self) -> Html {
   guesses: Html = """
     <circle cx='32' cy='67' r='7' fill='#f3eee6' stroke='#6d5c42' stroke-dasharray='4 3'/>
     <text x='47' y='72' font-size='13' fill='#6d5c42'>A pale, dashed figure is a guess, from before their first mark or after their last.</text>

@@ -78,7 +78,7 @@ fn check_guesses(list: Str, alignment: Alignment) {
   }
 }
 
-test "any guess is sketched and labeled as one" (lines: List<Line>, alignment: Alignment) {
+test "any guess is sketched and captioned as one" (lines: List<Line>, alignment: Alignment) {
   set_time_limit(120s)
   check_guesses(samples.list_of(lines), alignment)
 }
@@ -254,7 +254,7 @@ test "a loose mark is dotted, with a ~ in its label and the parent's words in it
     == ["Ann, Age 7, 122.0 cm", "Ann, 2019-01-01, 131.0 cm", "Ann, august 2020, 139.0 cm"]
 }
 
-test "the key explains dotted lines just if one is drawn" {
+test "the legend explains dotted lines just if one is drawn" {
   (line, is_drawn) =
     each(("Ben, age 7½, 127", true), ("Ben, age 7½, 170", false), ("Ben, 7th birthday, 123", false))
   screen = play(Movie(family_of("{siblings}\n{line}").children, each(Alignment.all), :cm))
@@ -262,7 +262,7 @@ test "the key explains dotted lines just if one is drawn" {
   expect screen.words("movie", 0s).any(text => text.starts_with("A pale, dashed figure"))
 }
 
-// All that moves in a movie: its figures, their labels and its banners.
+// All that moves in a movie: its figures, their nameplates and its banners.
 fn action(list: Str, alignment: Alignment) -> Text {
   (_, rest) = draw(family_of(list).children, alignment, :cm).cut_text("<g id='person-0'")
   rest else panic("there's a child")

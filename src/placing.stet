@@ -9,7 +9,7 @@ part placing_terms, proofs/placing
 // `marks` are in the order of the list, each on the middle day of its period.
 pub fn choose(marks: [Measurement]) -> List<Measurement> {
   proved require every mark in marks { is_move_of(mark, mark) and is_on_middle_day(mark) }
-  claim is_choice_from(marks, result) and uses_enough(marks, result)
+  claim is_choice_from(marks, result) and is_full_choice_from(marks, result)
 
   possible = marks.filter(mark => screening.is_within_limits(mark))
   screened = screening.believable(possible)
@@ -104,7 +104,10 @@ fn with_room_for(exact: Measurement, used: [Measurement]) -> List<Measurement>? 
   }
 
   taken_out = used[start..end].sorted_by(mark => mark.line)
-  if not screening.is_within_limits(exact) or twin_of(exact, taken_out) is not none { return none }
+  if not screening.is_within_limits(exact) or original_of(exact, taken_out) is not none {
+    return none
+  }
+
   more = with_second_chances(taken_out, used[..start] + [exact] + used[end..])
   if more.size > used.size { more } else { none }
 }
@@ -116,11 +119,11 @@ fn may_give_way(mark: Measurement, exact: Measurement) -> Bool {
 }
 
 // The used mark with the same period and height, which may be that mark itself.
-pub fn twin_of(mark: Measurement, used: [Measurement]) -> read Measurement? {
-  claim if result is some(twin) {
-    used.has(twin) and are_twins(mark, twin)
+pub fn original_of(mark: Measurement, used: [Measurement]) -> read Measurement? {
+  claim if result is some(original) {
+    used.has(original) and are_repeats(mark, original)
   } else {
-    not has_twin(mark, used)
+    not repeats_any(mark, used)
   }
 
   used.first_where(other => is_repeat_of(mark, other))
@@ -134,7 +137,7 @@ pub fn is_repeat_of(mark: Measurement, other: Measurement) -> Bool {
 fn place(mark: Measurement, used: [Measurement]) -> Measurement? {
   proved require growth.is_in_order(used)
   claim if result is some(placed) {
-    is_move_of(placed, mark) and would_fit(placed, used) and not has_twin(mark, used)
+    is_move_of(placed, mark) and would_fit(placed, used) and not repeats_any(mark, used)
   } else {
     has_no_place(mark, used)
   }
@@ -156,7 +159,7 @@ fn place(mark: Measurement, used: [Measurement]) -> Measurement? {
     if fits(moved, used) { ages.push(age) }
   }
 
-  if ages.is_empty() or twin_of(mark, used) is not none { return none }
+  if ages.is_empty() or original_of(mark, used) is not none { return none }
   Measurement { ..mark, age: ages[(ages.size - 1) / 2] }
 }
 

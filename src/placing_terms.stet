@@ -14,18 +14,19 @@ pub spec fn is_on_middle_day(mark: Measurement) -> Bool {
   0 <= (mark.period().last - mark.age) - (mark.age - mark.period().first) <= 1
 }
 
-pub spec fn are_twins(one: Measurement, other: Measurement) -> Bool {
+pub spec fn are_repeats(one: Measurement, other: Measurement) -> Bool {
   one.height == other.height and one.period() == other.period()
 }
 
-pub spec fn has_twin(mark: Measurement, used: [Measurement]) -> Bool {
-  any other in used { are_twins(mark, other) }
+// A used mark counts as a repeat of itself.
+pub spec fn repeats_any(mark: Measurement, used: [Measurement]) -> Bool {
+  any other in used { are_repeats(mark, other) }
 }
 
 // So no mark is used on two days, and no repeat is used.
-pub spec fn has_no_twins(used: [Measurement]) -> Bool {
+pub spec fn has_no_repeats(used: [Measurement]) -> Bool {
   every j in 0..used.size {
-    every i in 0..j { not are_twins(used[i], used[j]) }
+    every i in 0..j { not are_repeats(used[i], used[j]) }
   }
 }
 
@@ -43,14 +44,14 @@ pub spec fn would_fit(mark: Measurement, used: [Measurement]) -> Bool {
 
 // It's used already, is a repeat, or fits on no day of its period.
 pub spec fn has_no_place(mark: Measurement, used: [Measurement]) -> Bool {
-  has_twin(mark, used) or every moved: Measurement {
+  repeats_any(mark, used) or every moved: Measurement {
     if is_move_of(moved, mark) { not would_fit(moved, used) }
   }
 }
 
 spec fn keeps_to_limits(used: [Measurement]) -> Bool {
   growth.is_in_order(used)
-    and has_no_twins(used)
+    and has_no_repeats(used)
     and (every at in 1..used.size { agree(used[at - 1], used[at]) })
     and every mark in used { could_be_right(mark) and is_move_of(mark, mark) }
 }
@@ -79,7 +80,7 @@ spec fn adds_only(marks: [Measurement], before: [Measurement], after: [Measureme
 }
 
 // No other mark has a place, and no larger set keeps to the limits without moving a mark.
-pub spec fn uses_enough(marks: [Measurement], used: [Measurement]) -> Bool {
+pub spec fn is_full_choice_from(marks: [Measurement], used: [Measurement]) -> Bool {
   (every mark in marks { has_no_place(mark, used) }) and every other: List<Measurement> {
     if screening.is_run_of(other, marks) and (every mark in other { could_be_right(mark) }) {
       other.size <= used.size

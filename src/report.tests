@@ -255,9 +255,9 @@ test "a chosen day is in its period and called one, and no mark that would fit i
     (_, first, last) = periods[at]
     reason = printed.cut_text("  line {index + 1}: {lines[index]}\n    ").1 else panic("it's there")
     if reason.strip_prefix("repeats line ") is some(rest) {
-      twin = (rest.cut('\n').0.to_int() else panic("it's a line")) - 1
-      (other, other_level) = picks[twin]
-      expect not left_out.has(twin)
+      original = (rest.cut('\n').0.to_int() else panic("it's a line")) - 1
+      (other, other_level) = picks[original]
+      expect not left_out.has(original)
       expect (periods[other].1, periods[other].2, other_level) == (first, last, level)
     } else {
       for date in date_in(first).through(date_in(last)) {

@@ -17,20 +17,20 @@ pub fn is_within_limits(mark: Measurement) -> Bool {
 // Wide enough for a premature baby or a very tall teenager. Inches that were taken for centimeters
 // come to 39% of the real height, and the reverse to 254%.
 pub fn is_possible(age: Age, height: Height) -> Bool {
-  claim result == is_near_typical(age, height)
+  claim result == is_within_height_limits(age, height)
 
   55 * typical.height(age) <= 100 * height <= 145 * typical.height(age)
 }
 
 // The spec functions in this file are the limits in NOTES.md, in micrometers and days. They share
 // no constants with the code, so that a slip in one is caught by the other.
-pub spec fn is_near_typical(age: Age, height: Height) -> Bool {
+pub spec fn is_within_height_limits(age: Age, height: Height) -> Bool {
   not (20 * height < 11 * typical.height(age) or 20 * height > 29 * typical.height(age))
 }
 
 // 45,656 days is 125 years.
 pub spec fn could_be_right(mark: Measurement) -> Bool {
-  mark.age <= 45_656 and is_near_typical(mark.age, mark.height)
+  mark.age <= 45_656 and is_within_height_limits(mark.age, mark.height)
 }
 
 // Whether a child could have grown from one mark to the other.

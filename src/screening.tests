@@ -133,7 +133,7 @@ type Offset = Int where -60 <= it <= 60
 type HalfYear = Int where 0 <= it <= 3
 type Strays = List<(HalfYear, Offset)> where it.size <= 7
 
-fn near_typical(first_year: Int, strays: [(HalfYear, Offset)]) -> List<Measurement> {
+fn marks_from(first_year: Int, strays: [(HalfYear, Offset)]) -> List<Measurement> {
   List.filled_by(strays.size, at => {
     age = years(first_year) + 183 * strays[at].0
     Measurement { line: at + 1, age, height: typical.height(age) + 2_000 * strays[at].1 }
@@ -144,7 +144,7 @@ test "marks that are exactly typical are kept, whatever rivals they have" (stray
   first_year = each(0, 5, 12, 30)
   exact: List<(HalfYear, Offset)> = strays.map(stray => (stray.0, 0))
   for rows in [strays + exact, exact + strays] {
-    for mark in believable(near_typical(first_year, rows)) {
+    for mark in believable(marks_from(first_year, rows)) {
       expect mark.height == typical.height(mark.age)
     }
   }
@@ -184,11 +184,11 @@ fn expect_closest_to_typical(marks: [Measurement]) {
 }
 
 test "no set of marks that's as large is closer to typical" (strays: Strays) {
-  expect_closest_to_typical(near_typical(each(0, 5, 12, 30), strays))
+  expect_closest_to_typical(marks_from(each(0, 5, 12, 30), strays))
 }
 
 test "exact dates settle a tie first, but never outweigh a larger set" (strays: Strays, picks: u8) {
-  exact = near_typical(each(0, 5, 12, 30), strays)
+  exact = marks_from(each(0, 5, 12, 30), strays)
   marks = exact.map(mark => if (picks >> mark.line) % 2 == 0 {
     mark
   } else {
@@ -204,8 +204,8 @@ test "close calls between a typical first height and typical growth" {
   first_year = each(0, 5, 12, 30)
   for first in -12..=12 {
     for rival in -12..=12 {
-      expect_closest_to_typical(near_typical(first_year, [(0, first), (0, rival), (1, 10)]))
-      expect_closest_to_typical(near_typical(first_year, [(0, first), (1, rival), (1, 10), (2, 0)]))
+      expect_closest_to_typical(marks_from(first_year, [(0, first), (0, rival), (1, 10)]))
+      expect_closest_to_typical(marks_from(first_year, [(0, first), (1, rival), (1, 10), (2, 0)]))
     }
   }
 }

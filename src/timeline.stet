@@ -43,7 +43,7 @@ pub fn Timeline.new(children: [Child], alignment: Alignment) -> Timeline {
     :age => 0
   })
 
-  ends = children.map(child => birthday(child, alignment) + child.last_mark().age)
+  ends = children.map(child => day_at_birth(child, alignment) + child.last_mark().age)
   Timeline {
     alignment,
     first_day: starts.min() else panic("there's a child"),
@@ -51,12 +51,18 @@ pub fn Timeline.new(children: [Child], alignment: Alignment) -> Timeline {
   }
 }
 
-fn birthday(child: Child, alignment: Alignment) -> Int {
+// The timeline's day on which a child's age is 0.
+fn day_at_birth(child: Child, alignment: Alignment) -> Int {
   if alignment is :date { child.born } else { 0 }
 }
 
-pub fn Timeline.day_at(self, child: Child, age: Int) -> Int { birthday(child, @alignment) + age }
-pub fn Timeline.age_on(self, child: Child, day: Int) -> Int { day - birthday(child, @alignment) }
+pub fn Timeline.day_at(self, child: Child, age: Int) -> Int {
+  day_at_birth(child, @alignment) + age
+}
+
+pub fn Timeline.age_on(self, child: Child, day: Int) -> Int {
+  day - day_at_birth(child, @alignment)
+}
 
 pub fn Timeline.stature_on(self, child: Child, day: Int) -> Stature {
   claim if @alignment is :date and day < child.born { result is :unborn }

@@ -50,9 +50,9 @@ proof fn choice_is_right(
   today: time.Date,
 ) {
   require if was_born(list, key, born) { are_middles_of(list, key, born, middles, today) }
-  require placing.is_choice_from(middles, used), placing.uses_enough(middles, used)
+  require placing.is_choice_from(middles, used), placing.is_full_choice_from(middles, used)
   claim if was_born(list, key, born) {
-    offers_run(list, key, born, used, today) and uses_enough(list, key, born, used, today)
+    offers_run(list, key, born, used, today) and is_full_run(list, key, born, used, today)
   }
 
   if not was_born(list, key, born) { return }
@@ -76,7 +76,7 @@ proof fn none_is_left_out(
 
   prove every mark: Measurement {
     if offers(list, key, born, mark, today) {
-      placing.has_twin(mark, used) or not placing.would_fit(mark, used)
+      placing.repeats_any(mark, used) or not placing.would_fit(mark, used)
     }
   } by {
     prove placing.is_move_of(mark, on_middle_day(mark)) and is_on_middle_day(on_middle_day(mark))
@@ -97,7 +97,7 @@ proof fn fits_on_no_day(
   require list.has(entry), entry.content == :mark(written), is_from(list, child, today)
   require names.key(child.name) == names.key(written.name)
   require is_placing_of(written, child.born, middle, today),
-    not placing.has_twin(middle, child.marks)
+    not placing.repeats_any(middle, child.marks)
   claim every mark: Measurement {
     if is_placing_of(written, child.born, mark, today) { not placing.would_fit(mark, child.marks) }
   } by {

@@ -21,7 +21,7 @@ proof fn stays_within_limits(
   after: [Measurement],
 ) {
   require keeps_to_limits(before), is_insertion(before, gap, placed, after)
-  require could_be_right(placed), is_move_of(placed, placed), not has_twin(placed, before)
+  require could_be_right(placed), is_move_of(placed, placed), not repeats_any(placed, before)
   claim keeps_to_limits(after)
 }
 
@@ -34,7 +34,7 @@ proof fn other_gaps_stay(
   after: [Measurement],
 ) {
   require is_insertion(before, gap, placed, after)
-  claim if (has_no_place(mark, before) or are_twins(mark, placed))
+  claim if (has_no_place(mark, before) or are_repeats(mark, placed))
       and not may_go_in(mark, gap, before) {
     has_no_place(mark, after)
   }

@@ -1,22 +1,20 @@
-// Puts the movie together as one animated SVG.
+// Puts the movie together as one animated SVG. Its times and heights come from timing.stet.
 import markup
 import time
 import ./animation { Key, Reel }
 import ./captions
 import ./figure
 import ./growth { Child }
-import ./heights { Height, Units }
+import ./heights { Units }
 import ./pencil
 import ./schedule { Pause, Schedule, Span }
 import ./stage { Stage }
-import ./timeline { Alignment, Timeline }
+import ./timeline { Alignment }
+import ./timing
 import ./typical
 
 // How every movie begins, which tells it from a file that mustn't be replaced.
 pub const opening = "<svg id='movie'"
-
-// A figure's height is pinned to its curve this often, in days, for as long as the curve may rise.
-const height_step = 10
 
 type Movie { children: [Child], schedule: Schedule, reel: Reel, stage: Stage, units: Units }
   claim every child in @children { @schedule.timeline.has_marks_of(child) }
@@ -28,26 +26,11 @@ pub fn draw(children: [Child], alignment: Alignment, units: Units) -> Text {
 }
 
 fn Movie.new(children: [Child], alignment: Alignment, units: Units) -> Movie {
-  claim result.children == children and result.schedule.timeline.alignment == alignment
+  claim result.children == children
+    and identical(result.schedule, timing.schedule_for(children, alignment))
 
-  // Whenever one child goes from behind another to ahead, there's a pause between.
-  claim every passer in 0..children.size {
-    every passed in 0..children.size {
-      result.schedule.timeline.misses_none(
-        result.schedule.pauses.map(pause => pause.overtaking),
-        children,
-        passer,
-        passed,
-      )
-    }
-  }
-
-  claim every pause in result.schedule.pauses {
-    result.schedule.timeline.is_real(pause.overtaking, children)
-  }
-
-  timeline = Timeline(children, alignment)
-  schedule = Schedule(children, timeline)
+  schedule = timing.schedule_for(children, alignment)
+  timeline = schedule.timeline
   tallest = children
       .filter_map(child => timeline.stature_on(child, timeline.last_day).height())
       .max()
@@ -84,68 +67,15 @@ fn Movie.column(self, place: Size) -> pencil.Column {
   }
 }
 
-// When a child is between these ages, inclusive.
-fn Movie.span(self, child: Child, first_age: Int, last_age: Int) -> Span {
-  @schedule.span(@day_at(child, first_age), @day_at(child, last_age))
-}
-
-fn Movie.day_at(self, child: Child, age: Int) -> Int { @schedule.timeline.day_at(child, age) }
-
-fn Movie.final_age(self, child: Child) -> Int {
-  @schedule.timeline.age_on(child, @schedule.timeline.last_day)
-}
-
-// The moments at which to pin something about a child, with their age at each. Until their birth,
-// they wait out of sight as a newborn.
-fn Movie.key_ages(self, child: Child, ages: [Int]) -> List<(Duration, typical.Age)> {
-  moments = @schedule.key_moments(ages.map(age => @day_at(child, age)))
-  moments.map(((at, day)) => (at, max(@schedule.timeline.age_on(child, day), 0)))
-}
-
 fn Movie.person(self, place: Size) -> Html {
   child = @children[place]
-  body =
-    figure.draw(@reel, figure.look_at(place), @key_ages(child, typical.milestones), @guesses(child))
+  ages = timing.key_ages(child, typical.milestones, @schedule)
+  body = figure.draw(@reel, figure.look_at(place), ages, timing.guesses(child, @schedule))
   grown = @reel.transformed(:scale, @height_keys(child), body)
   standing: Html =
     "<g id='figure-{place}' transform='scale({@stage.pixels_per_meter / 1000.0})'>{grown}</g>"
-  present = @reel.during([@lifetime(child)], "{standing}{@nameplate(place)}")
+  present = @reel.during([timing.lifetime(child, @schedule)], "{standing}{@nameplate(place)}")
   "<g id='person-{place}' transform='translate({@stage.place_x(place)} {stage.floor})'>{present}</g>\n"
-}
-
-// When a child is on screen.
-fn Movie.lifetime(self, child: Child) -> Span {
-  // That's from the day of their birth on, and never before.
-  claim every day: Int {
-    every at: Duration {
-      if @schedule.shows(day, at) { result.has(at) == (@schedule.timeline.age(child, day) >= 0) }
-    }
-  }
-
-  @span(child, 0, @final_age(child))
-}
-
-// When a child's height is a guess: before their first mark, and after their last.
-fn Movie.guesses(self, child: Child) -> List<Span> {
-  claim every day: Int {
-    every at: Duration {
-      if @schedule.shows(day, at) {
-        (any span in result { span.has(at) })
-          == is_unmeasured(child, @schedule.timeline.age(child, day))
-      }
-    }
-  }
-
-  [
-    @span(child, 0, child.marks[0].age - 1),
-    @span(child, child.last_mark().age + 1, @final_age(child)),
-  ]
-}
-
-spec fn is_unmeasured(child: Child, age: Int) -> Bool {
-  age >= 0
-    and ((every mark in child.marks { age < mark.age })
-      or every mark in child.marks { age > mark.age })
 }
 
 // A child's name, height and age, on the floor in front of them.
@@ -174,7 +104,7 @@ fn Movie.nameplate(self, place: Size) -> Html {
 fn Movie.announcement(self, pause: Pause) -> Html {
   overtaking = pause.overtaking
   (passer, passed) = (@children[overtaking.passer], @children[overtaking.passed])
-  level = height_at(passer, @schedule.timeline.age_on(passer, overtaking.day))
+  level = timing.height_at(passer, @schedule.timeline.age_on(passer, overtaking.day))
   y = @stage.y(level)
   left = @stage.place_x(min(overtaking.passer, overtaking.passed)) - 60.0
   right = @stage.place_x(max(overtaking.passer, overtaking.passed)) + 60.0
@@ -271,64 +201,8 @@ fn Movie.share_done(self, day: Int) -> F64 {
 fn Movie.height_keys(self, child: Child) -> List<Key> {
   proved require @schedule.timeline.has_marks_of(child)
 
-  @pins(child).map(pin => {
+  timing.pins(child, @schedule).map(pin => {
     meters = heights.meters(pin.height)
     Key { at: pin.at, x: meters, y: meters }
   })
-}
-
-// A figure's height at one moment. It changes evenly from each pin to the next.
-data Pin { at: Duration, height: Height }
-
-fn Movie.pins(self, child: Child) -> List<Pin> {
-  proved require @schedule.timeline.has_marks_of(child)
-
-  // The figure never shrinks.
-  claim every j in 0..result.size {
-    every i in 0..j {
-      result[i].at < result[j].at and result[i].height <= result[j].height
-    }
-  }
-
-  // It stands at each mark's height on that mark's day, and at its fitted height all through
-  // each pause.
-  claim every mark in child.marks {
-    stands_at(result, @schedule.held(@schedule.timeline.day_of(child, mark)), mark.height)
-  }
-
-  claim every pause in @schedule.pauses {
-    day = pause.overtaking.day
-    if child.stature_at(@schedule.timeline.age(child, day)).height() is some(height) {
-      stands_at(result, @schedule.held(day), height)
-    }
-  }
-
-  var ages = child.marks.map(mark => Int(mark.age))
-  for age in 0..=max(typical.grown_up, child.last_mark().age) by height_step {
-    invariant every mark in child.marks { ages.has(mark.age) }
-
-    ages.push(age)
-  }
-
-  keys = @key_ages(child, ages)
-  pins = keys.map(((at, age)) => Pin { at, height: height_at(child, age) })
-  prove every j in 0..keys.size {
-    every i in 0..j { pins[i].height <= pins[j].height }
-  } by {
-    growth.never_shrinks(child, keys[i].1, keys[j].1)
-  }
-
-  prove every mark in child.marks { child.stature_at(mark.age) == :measured(mark.height) } by {
-    growth.matches_marks(child, mark)
-  }
-
-  pins
-}
-
-spec fn stands_at(pins: [Pin], hold: Span, height: Height) -> Bool {
-  pins.has(Pin { at: hold.start, height }) and pins.has(Pin { at: hold.end, height })
-}
-
-fn height_at(child: Child, age: typical.Age) -> Height {
-  child.stature_at(age).height() else panic("anyone with an age is born")
 }

@@ -4,7 +4,7 @@ import ./samples { Crowd, Kids, Line, family_of, siblings }
 fn play(movie: Movie) -> Player { Player(movie.svg().xml()) }
 
 fn Movie.time_at(self, place: Size, age: Int) -> Duration {
-  @schedule.hold(@day_at(@children[place], age)).start
+  @schedule.hold(@schedule.timeline.day_at(@children[place], age)).start
 }
 
 fn check_heights(list: Str, alignment: Alignment) {
@@ -65,8 +65,9 @@ fn check_guesses(list: Str, alignment: Alignment) {
   timeline = movie.schedule.timeline
   for place, child in children {
     (first, last) = (child.marks[0].age, child.last_mark().age)
-    for age in [0, first - 1, first, (first + last) / 2, last, last + 1, movie.final_age(child)] {
-      if age < 0 or not (timeline.first_day <= movie.day_at(child, age) <= timeline.last_day) {
+    final = timeline.age_on(child, timeline.last_day)
+    for age in [0, first - 1, first, (first + last) / 2, last, last + 1, final] {
+      if age < 0 or not (timeline.first_day <= timeline.day_at(child, age) <= timeline.last_day) {
         continue
       }
 
@@ -394,7 +395,7 @@ test "any figure is there just from birth, and follows its curve" (
     }
 
     for day in max(birth, timeline.first_day)..=timeline.last_day by 97 {
-      fitted = F64(height_at(child, day - birth)) / 1e6
+      fitted = F64(timing.height_at(child, day - birth)) / 1e6
       expect screen.height(place, movie.schedule.hold(day).start).is_near(fitted, 0.001)
     }
   }

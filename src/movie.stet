@@ -95,7 +95,7 @@ fn Movie.nameplate(self, place: Size) -> Html {
     <g text-anchor='middle'>
     <text y='34' font-size='{size}' font-weight='bold' fill='{color}'>{child.name}</text>
     <g id='height-{place}' transform='translate(0 58)' font-size='15'>{height}</g>
-    <g id='age-{place}' transform='translate(0 80)' font-size='13' fill='#6d5c42'>{age}</g>
+    <g id='age-{place}' transform='translate(0 80)' font-size='13' fill='{stage.faint_ink}'>{age}</g>
     </g>
     """
 }
@@ -172,7 +172,7 @@ fn Movie.heading(self) -> Html {
     {@legend()}
     <g id='clock' text-anchor='end'>
     <g transform='translate({@stage.width - 24.0} 48)' font-size='34' font-weight='bold'>{years}</g>
-    <g transform='translate({@stage.width - 24.0} 73)' font-size='16' fill='#6d5c42'>{months}</g>
+    <g transform='translate({@stage.width - 24.0} 73)' font-size='16' fill='{stage.faint_ink}'>{months}</g>
     </g>
     {bar}
     """
@@ -181,14 +181,14 @@ fn Movie.heading(self) -> Html {
 // It explains guesses, and dotted lines if there are any.
 fn Movie.legend(self) -> Html {
   guesses: Html = """
-    <circle cx='32' cy='67' r='7' fill='#f3eee6' stroke='#6d5c42' stroke-dasharray='4 3'/>
-    <text x='47' y='72' font-size='13' fill='#6d5c42'>A pale, dashed figure is a guess, from before their first mark or after their last.</text>
+    <circle cx='32' cy='67' r='7' fill='#f3eee6' stroke='{stage.faint_ink}' stroke-dasharray='4 3'/>
+    <text x='47' y='72' font-size='13' fill='{stage.faint_ink}'>A pale, dashed figure is a guess, from before their first mark or after their last.</text>
     """
   if @children.all(child => child.marks.all(mark => mark.loose is none)) { return guesses }
   """
     <g transform='translate(0 -5)'>{guesses}</g>
-    <g stroke='#6d5c42'>{pencil.dotted_line(25.0, 80.0, 15.0)}</g>
-    <text x='47' y='84' font-size='13' fill='#6d5c42'>A dotted line is a mark with only a month, a year or an age, so its day is an estimate.</text>
+    <g stroke='{stage.faint_ink}'>{pencil.dotted_line(25.0, 80.0, 15.0)}</g>
+    <text x='47' y='84' font-size='13' fill='{stage.faint_ink}'>A dotted line is a mark with only a month, a year or an age, so its day is an estimate.</text>
     """
 }
 

@@ -6,6 +6,7 @@ pub const height = 720
 pub const floor = 620.0
 pub const ceiling = 96.0  // The heading is above this.
 pub const ink = "#3a302b"
+pub const faint_ink = "#6d5c42"  // for small print
 
 const door_left = 44.0
 const trim = 20.0

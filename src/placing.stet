@@ -92,6 +92,7 @@ fn with_room_for(exact: Measurement, used: [Measurement]) -> List<Measurement>? 
   // That never costs a used mark, or moves one outside its period.
   claim if result is some(more) { more.size > used.size and uses_all(used, more) }
 
+  if is_used_or_repeat(exact, used) or not screening.is_within_limits(exact) { return none }
   var start = gap_at(exact.age, used), end = start
   while start > 0 and not screening.can_follow(used[start - 1], exact) {
     if not may_give_way(used[start - 1], exact) { return none }
@@ -104,18 +105,23 @@ fn with_room_for(exact: Measurement, used: [Measurement]) -> List<Measurement>? 
   }
 
   taken_out = used[start..end].sorted_by(mark => mark.line)
-  if not screening.is_within_limits(exact) or original_of(exact, taken_out) is not none {
-    return none
-  }
-
   more = with_second_chances(taken_out, used[..start] + [exact] + used[end..])
   if more.size > used.size { more } else { none }
+}
+
+// Whether an exact mark is used, or repeats one that is. Every exact mark is asked this each time
+// that room is made, so it doesn't search as `original_of` does: only a mark on that day can match.
+fn is_used_or_repeat(exact: Measurement, used: [Measurement]) -> Bool {
+  proved require keeps_to_limits(used) and exact.loose is none
+  claim result == repeats_any(exact, used)
+
+  used.get(gap_at(exact.age, used)) is some(other) and is_repeat_of(exact, other)
 }
 
 // Whether a mark is loose, with a day on the side of `exact` that its height belongs on. Without
 // that test, a large slip would have years of marks taken out and tried again in vain.
 fn may_give_way(mark: Measurement, exact: Measurement) -> Bool {
-  mark.loose is not none and (may_go_in(mark, 0, [exact]) or may_go_in(mark, 1, [exact]))
+  mark.loose is not none and (may_go_before(mark, exact) or may_go_after(mark, exact))
 }
 
 // The used mark with the same period and height, which may be that mark itself.
@@ -197,7 +203,16 @@ fn gap_at(age: Age, used: [Measurement]) -> Size { used.partition_point(mark => 
 fn may_go_in(mark: Measurement, gap: Size, used: [Measurement]) -> Bool {
   require gap <= used.size
 
-  Period { first, last } = mark.period()
-  (gap == 0 or (used[gap - 1].height <= mark.height and used[gap - 1].age < last))
-    and (gap == used.size or (mark.height <= used[gap].height and first < used[gap].age))
+  (gap == 0 or may_go_after(mark, used[gap - 1]))
+    and (gap == used.size or may_go_before(mark, used[gap]))
+}
+
+// Whether a mark is no higher than one that's fixed, and has a day before it.
+fn may_go_before(mark: Measurement, fixed: Measurement) -> Bool {
+  mark.height <= fixed.height and mark.period().first < fixed.age
+}
+
+// Whether a mark is no lower than one that's fixed, and has a day after it.
+fn may_go_after(mark: Measurement, fixed: Measurement) -> Bool {
+  mark.height >= fixed.height and mark.period().last > fixed.age
 }

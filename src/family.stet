@@ -198,7 +198,7 @@ fn fit_children(list: [Entry], births: Births, today: time.Date) -> List<Child> 
     marks = placing.choose(middles)
     proof choice_is_right(list, key, born, middles, marks, today)
     if marks.size > 0 {
-      children.push(Child(given[0].name, given[0].date.day_number(), marks))
+      children.push(Child(given[0].name, given[0].date.day_number(), given[0].line, marks))
     }
   }
 
@@ -257,11 +257,13 @@ fn put_on_middle_day(line: Int, mark: Mark, births: Births, today: time.Date) ->
   Measurement { line, age: period.middle(), height: mark.height, loose }
 }
 
-// The `born` lines of `list`, by `names.key`.
-type Births { by_name: Map<Text, List<entries.Birth>>, list: ProofOnly<List<Entry>> }
+data BornLine { line: Int, name: Text, date: time.Date }
+
+// The `born` lines of `list`, in its order, by `names.key`.
+type Births { by_name: Map<Text, List<BornLine>>, list: ProofOnly<List<Entry>> }
   claim is_index_of(@by_name, @list)
 
-spec fn is_index_of(by_name: Map<Text, List<entries.Birth>>, list: [Entry]) -> Bool {
+spec fn is_index_of(by_name: Map<Text, List<BornLine>>, list: [Entry]) -> Bool {
   (every key, given in by_name {
     given.size > 0 and every birth in given {
       names.key(birth.name) == key and says_born(list, key, birth.date.day_number())
@@ -269,7 +271,8 @@ spec fn is_index_of(by_name: Map<Text, List<entries.Birth>>, list: [Entry]) -> B
   })
     and every entry in list {
       if entry.content is :birth(birth) {
-        by_name.get(names.key(birth.name)) is some(given) and given.has(birth)
+        by_name.get(names.key(birth.name)) is some(given)
+          and given.has(BornLine { line: entry.line, name: birth.name, date: birth.date })
       }
     }
 }
@@ -277,12 +280,13 @@ spec fn is_index_of(by_name: Map<Text, List<entries.Birth>>, list: [Entry]) -> B
 fn Births.new(list: [Entry]) -> Births {
   claim result.list == list
 
-  var by_name = Map<Text, List<entries.Birth>>()
+  var by_name = Map<Text, List<BornLine>>()
   for at, entry in list {
     invariant is_index_of(by_name, list[..at])
 
     if entry.content is :birth(birth) {
-      by_name.get_or_insert(names.key(birth.name), []).push(birth)
+      born_line = BornLine { line: entry.line, name: birth.name, date: birth.date }
+      by_name.get_or_insert(names.key(birth.name), []).push(born_line)
     }
   }
 

@@ -27,6 +27,7 @@ pub fn Stature.height(self) -> Height? {
 pub type Child {
   pub readonly name: Text,
   pub readonly born: time.DayNumber,
+  pub readonly birth_line: Int,           // the first of their `born` lines in the parent's list
   pub readonly marks: List<Measurement>,  // oldest first
   curve: Spline,                          // height against `typical.progress`
 }
@@ -47,7 +48,7 @@ fn point(age: Age, height: Height) -> Point { Point { x: typical.progress(age), 
 // Before the first mark, the guess is a typical child scaled to fit it. After the last, the guess
 // is that they grow as much as a typical child does. The guesses are points of the same curve as
 // the marks, so it has no corner where they meet.
-pub fn Child.new(name: Str, born: time.DayNumber, marks: [Measurement]) -> Child {
+pub fn Child.new(name: Str, born: time.DayNumber, birth_line: Int, marks: [Measurement]) -> Child {
   proved require marks.size > 0 and is_in_order(marks)
   claim result.name == name and result.born == born and result.marks == marks
 
@@ -66,7 +67,7 @@ pub fn Child.new(name: Str, born: time.DayNumber, marks: [Measurement]) -> Child
     if age > last.age { curve.extend_to(point(age, guess_after(last, age))) }
   }
 
-  Child { name, born, marks, curve }
+  Child { name, born, birth_line, marks, curve }
 }
 
 fn guess_before(first: Measurement, age: Age) -> Height {

@@ -7,7 +7,7 @@ fn child_with(marks: [(Int, Int)]) -> Child {
     marks[at - 1].0 < marks[at].0 and marks[at - 1].1 <= marks[at].1
   }
 
-  Child("Ann", 0, marks.map(mark => Measurement {
+  Child("Ann", born: 0, birth_line: 1, marks: marks.map(mark => Measurement {
     line: 0,
     age: years(mark.0),
     height: mark.1 * 10_000,
@@ -61,7 +61,7 @@ test "any marks in order can be fitted" (first_age: u16, steps: List<(u8, u16)>)
     marks.push(mark)
   }
 
-  child = Child("Ann", 0, marks)
+  child = Child("Ann", born: 0, birth_line: 1, marks: marks)
   for each_mark in marks {
     expect child.stature_at(each_mark.age) == :measured(each_mark.height)
   }

@@ -2,21 +2,21 @@
 import ./entries { Entry }
 import ./growth { Child, Measurement }
 import ./heights { Height }
-import ./names
 import ./typical
 
-// The slip may be in the birth date, so it has the child's first `born` line too.
-pub data Outlier { entry: Entry, usual: Height, birth_line: Int }
+pub data Outlier { entry: Entry, comparison: Comparison }
+
+// What to check a mark against. The slip may be in the birth date, so it has the `born` line too.
+pub data Comparison { usual: Height, birth_line: Int }
 
 // They're in the order of the list.
 pub fn find(list: [Entry], children: [Child]) -> List<Outlier> {
   claim are_just_the_far_marks(result, list, children)
 
-  var by_line = Map<Int, (Height, Int)>()
+  var by_line = Map<Int, Comparison>()
   for done, child in children {
     invariant every line: Int { by_line.has(line) == uses_far_mark(children[..done], line) }
 
-    birth_line = first_birth_line(child, list)
     for at, mark in child.marks {
       invariant every line: Int {
         by_line.has(line)
@@ -25,21 +25,12 @@ pub fn find(list: [Entry], children: [Child]) -> List<Outlier> {
 
       usual = typical.height(mark.age)
       if not (80 * usual <= 100 * mark.height <= 120 * usual) {
-        by_line[mark.line] = (usual, birth_line)
+        by_line[mark.line] = Comparison { usual, birth_line: child.birth_line }
       }
     }
   }
 
-  list.filter_map(entry => {
-    (usual, birth_line) = try by_line.get(entry.line)
-    Outlier { entry, usual, birth_line }
-  })
-}
-
-fn first_birth_line(child: Child, list: [Entry]) -> Int {
-  key = names.key(child.name)
-  born = list.first_where(entry => entry.content is :birth(birth) and names.key(birth.name) == key)
-  born?.line else panic("every child has a born line")
+  list.filter_map(entry => Outlier { entry, comparison: try by_line.get(entry.line) })
 }
 
 pub spec fn are_just_the_far_marks(found: [Outlier], list: [Entry], children: [Child]) -> Bool {

@@ -3,7 +3,7 @@ import ./entries { Entry }
 import ./family { Family, Reason, SetAside }
 import ./growth { Child, Measurement }
 import ./heights { Units }
-import ./outliers { Outlier }
+import ./outliers { Comparison, Outlier }
 import ./printout { Item, with_section }
 import ./repenciling { UsedMark }
 import ./screening { Disagreement }
@@ -153,10 +153,11 @@ fn outliers_section(found: [Outlier], units: Units) -> List<Item> {
 fn outlier_item(outlier: Outlier, units: Units) -> Item {
   claim result is :doubt(line, _, _) and line == outlier.entry.line
 
-  usual = heights.show(outlier.usual, units)
+  Comparison { usual, birth_line } = outlier.comparison
   doubt_about(
     outlier.entry,
-    "the usual is {usual} at that age: check this, and the birth date on line {outlier.birth_line}",
+    "the usual is {heights.show(usual, units)} at that age: "
+      + "check this, and the birth date on line {birth_line}",
   )
 }
 

@@ -20,7 +20,10 @@ pub fn Item.printed(self) -> Text {
     :plain(words) => "{safe(words)}\n"
     :indented(words) => "  {safe(words)}\n"
     :cited(line, words) => "  line {line}: {safe(words)}\n"
-    :doubt(line, words, remark) => "  line {line}: {safe(words)}\n    {safe(remark)}\n"
+    :doubt(line, words, remark) => {
+      (quoted, below) = (safe(words), safe(remark))
+      "  line {line}: {quoted}\n    {below}\n"
+    }
   }
 }
 

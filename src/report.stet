@@ -54,7 +54,9 @@ fn standard_report(household: Family, units: Units) -> Text {
 
 // A heading is left out if there's nothing to go under it.
 fn under(heading: Str, take items: List<Item>) -> List<Item> {
-  if items.is_empty() { [] } else { [Item.plain(heading)] + items }
+  var section = items
+  if not section.is_empty() { section.insert(0, :plain(heading)) }
+  section
 }
 
 fn summary_section(children: [Child]) -> List<Item> { children.map(child => summary_item(child)) }
@@ -135,15 +137,18 @@ fn explain_disagreement(found: Disagreement, units: Units) -> Text {
 
 // Only a height between two accepted marks is offered as a correction, and only for an exact date.
 fn suggestion(listed: SetAside, household: Family, units: Units) -> Text {
-  if listed.reason is :repeats(_) | :disagrees(Disagreement { conflict: :same_day, .. }) {
-    return ""
-  }
-
+  if not doubts_the_height(listed.reason) { return "" }
   :mark(mark) = listed.entry.content else return ""
   if mark.date is :loose(_, _) { return "" }
   child = family.find_child(household.children, mark.name) else return ""
   :measured(height) = child.stature_at(mark.date.period(child.born).first) else return ""
   " (the other marks suggest {heights.show(height, units)})"
+}
+
+// Of two marks on one day, the used one already gives the height.
+fn doubts_the_height(reason: Reason) -> Bool {
+  reason is :impossible_height(_)
+    or (reason is :disagrees(found) and found.conflict is not :same_day)
 }
 
 fn outliers_section(found: [Outlier], units: Units) -> List<Item> {
@@ -176,7 +181,9 @@ fn doubt_about(entry: Entry, take remark: Text) -> Item {
 }
 
 // A tab in a quotation is just a gap, so it shouldn't be shown as a control character.
-fn without_tabs(text: Str) -> Text { text.replace("\t", "  ") }
+fn without_tabs(text: Str) -> Text {
+  if text.has('\t') { text.replace("\t", "  ") } else { copy text }
+}
 
 // A loose mark's day is only our choice, so it mustn't look like one that the parent wrote.
 fn day_of(child: Child, mark: Measurement) -> Text {

@@ -1,8 +1,6 @@
-import ./movie
-import ./player { Player }
-import ./samples { Kids, family_of }
-import ./schedule { Schedule }
-import ./timeline { Alignment, Timeline }
+import ./movie { play }
+import ./samples { Kids }
+import ./timeline { Alignment }
 
 test "with age, the head takes up less of the body and the legs more" {
   for at in 1..typical.milestones.size {
@@ -18,10 +16,9 @@ test "at any age, the soles are on the floor and the body is below the top of th
 }
 
 test "in the movie, a baby who's under four heads tall grows into an adult of nearly seven" {
-  children = family_of("Ann, 2000-01-01, born\nAnn, 2025-01-01, 165").children
-  screen = Player(movie.draw(children, :age, :cm))
+  (plan, screen) = play("Ann, 2000-01-01, born\nAnn, 2025-01-01, 165", :age)
   expect 3.0 < screen.heads_tall(0, 0s) < 4.0
-  expect 6.5 < screen.heads_tall(0, Schedule(children, Timeline(children, :age)).length) < 7.0
+  expect 6.5 < screen.heads_tall(0, plan.end) < 7.0
 }
 
 test "in any movie, each figure has the proportions of its own age" (
@@ -29,16 +26,14 @@ test "in any movie, each figure has the proportions of its own age" (
   alignment: Alignment,
 ) {
   set_time_limit(120s)
-  children = family_of(samples.list_of_kids(kids)).children
-  days = Timeline(children, alignment)
-  times = Schedule(children, days)
-  screen = Player(movie.draw(children, alignment, :cm))
-  for place, child in children {
+  (plan, screen) = play(samples.list_of_kids(kids), alignment)
+  days = plan.schedule.timeline
+  for place, child in plan.children {
     birth = if alignment is :date { child.born } else { 0 }
     for age in typical.milestones.map(age => Int(age))
         + [days.first_day - birth, days.last_day - birth] {
       if age < 0 or not (days.first_day <= birth + age <= days.last_day) { continue }
-      at = times.hold(birth + age).start
+      at = plan.schedule.hold(birth + age).start
       build = build_at(age)
       expect screen.heads_tall(place, at).is_near(1000.0 / build.head, 0.001)
 

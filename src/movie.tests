@@ -1,21 +1,29 @@
 import ./player { Player }
 import ./samples { Crowd, Kids, Line, family_of, siblings }
 
-fn play(movie: Movie) -> Player { Player(movie.svg().xml()) }
+// What a movie was made from, which tells a test where and when to look.
+pub data Plan { children: List<Child>, schedule: Schedule, stage: Stage, end: Duration }
 
-fn Movie.time_at(self, place: Size, age: Int) -> Duration {
+// When the child at that place in line reaches that age.
+pub fn Plan.time_at(self, place: Size, age: Int) -> Duration {
   @schedule.hold(@schedule.timeline.day_at(@children[place], age)).start
 }
 
-fn check_heights(list: Str, alignment: Alignment) {
+// Makes the movie of a list that has a usable mark, and reads it back.
+pub fn play(list: Str, alignment: Alignment = :date, units: Units = :cm) -> (Plan, Player) {
   children = family_of(list).children
-  if children.is_empty() { return }
-  movie = Movie(children, alignment, :cm)
-  screen = play(movie)
-  for place, child in children {
+  movie = Movie(children, alignment, units)
+  plan = Plan { children, schedule: movie.schedule, stage: movie.stage, end: movie.reel.length }
+  (plan, Player(movie.svg().xml()))
+}
+
+fn check_heights(list: Str, alignment: Alignment) {
+  if family_of(list).children.is_empty() { return }
+  (plan, screen) = play(list, alignment)
+  for place, child in plan.children {
     expect screen.key_heights(place).is_sorted()
     for mark in child.marks {
-      at = movie.time_at(place, mark.age)
+      at = plan.time_at(place, mark.age)
       expect screen.shows("figure-{place}", at)
       expect screen.height(place, at).is_near(F64(mark.height) / 1e6, 0.000001)
 
@@ -36,34 +44,28 @@ test "any figures match their marks and never shrink" (lines: List<Line>, alignm
 
 test "a figure is as tall as the ruler says" {
   (units, height) = each((Units.cm, "120 cm"), (Units.inches, "4 ft"))
-  children = family_of("Ann, 2010-01-01, born\nAnn, 2017-01-01, {height}").children
-  movie = Movie(children, :date, units)
-  screen = play(movie)
-  expect screen.top_of(0, movie.reel.length).is_near(screen.level_of_tick(height), 0.01)
+  (plan, screen) = play("Ann, 2010-01-01, born\nAnn, 2017-01-01, {height}", :date, units)
+  expect screen.top_of(0, plan.end).is_near(screen.level_of_tick(height), 0.01)
 }
 
 test "by date, nobody appears before their birth" {
-  children = family_of(siblings).children
-  movie = Movie(children, :date, :cm)
-  screen = play(movie)
-  birth = movie.time_at(1, 0)
+  (plan, screen) = play(siblings)
+  birth = plan.time_at(1, 0)
   expect screen.shows("figure-0", 0s)
   expect not screen.shows("figure-1", each(0s, birth - 1ms)) and screen.shows("figure-1", birth)
   expect not screen.words("movie", birth - 1ms).any(text => text.contains("Ben"))
 }
 
 test "by age, everyone is there from the start" {
-  children = family_of(siblings).children
-  expect play(Movie(children, :age, :cm)).shows(each("figure-0", "figure-1"), 0s)
+  (_, screen) = play(siblings, :age)
+  expect screen.shows(each("figure-0", "figure-1"), 0s)
 }
 
 fn check_guesses(list: Str, alignment: Alignment) {
-  children = family_of(list).children
-  if children.is_empty() { return }
-  movie = Movie(children, alignment, :cm)
-  screen = play(movie)
-  timeline = movie.schedule.timeline
-  for place, child in children {
+  if family_of(list).children.is_empty() { return }
+  (plan, screen) = play(list, alignment)
+  timeline = plan.schedule.timeline
+  for place, child in plan.children {
     (first, last) = (child.marks[0].age, child.last_mark().age)
     final = timeline.age_on(child, timeline.last_day)
     for age in [0, first - 1, first, (first + last) / 2, last, last + 1, final] {
@@ -71,7 +73,7 @@ fn check_guesses(list: Str, alignment: Alignment) {
         continue
       }
 
-      at = movie.time_at(place, age)
+      at = plan.time_at(place, age)
       is_guess = age < first or age > last
       expect screen.finish(place, at) == if is_guess { :sketched } else { :solid }
       expect screen.words("height-{place}", at).map(text => text.contains("a guess")) == [is_guess]
@@ -94,55 +96,52 @@ test "a guess is pale and dashed in every color of clothes" {
 }
 
 test "a viewer that can't animate shows the last frame" {
-  children = family_of(siblings).children
-  still = play(Movie(children, :date, :cm)).still()
+  (plan, screen) = play(siblings)
+  still = screen.still()
   expect still.words("clock", 0s) == ["2025", "January"]
   expect still.words("person-0", 0s) == ["Ann", "156 cm", "age 15"]
   expect still.words("person-1", 0s) == ["Ben", "160 cm? (a guess)", "age 13"]
   expect still.finish(0, 0s) == :solid and still.finish(1, 0s) == :sketched
   expect still.words("overtakings", 0s).is_empty()
-  expect children.all(child => child.marks.all(mark => still.shows_mark(mark.line, 0s)))
+  expect plan.children.all(child => child.marks.all(mark => still.shows_mark(mark.line, 0s)))
 }
 
 test "any movie's still frame is its last" (lines: List<Line>, alignment: Alignment) {
   set_time_limit(120s)
-  children =
-    family_of("{samples.list_of(lines)}\nDi, 2024-01-01, born\nDi, 2024-06-01, 65").children
-  expect play(Movie(children, alignment, :cm)).still_frame_faults() == []
+  list = "{samples.list_of(lines)}\nDi, 2024-01-01, born\nDi, 2024-06-01, 65"
+  (_, screen) = play(list, alignment)
+  expect screen.still_frame_faults() == []
 }
 
 test "the captions on the day of a mark" {
-  children = family_of(siblings).children
-  by_date = Movie(children, :date, :cm)
-  at = by_date.time_at(0, children[0].marks[1].age)
-  expect play(by_date).words("clock", at) == ["2015", "January"]
-  expect play(by_date).words("person-0", at) == ["Ann", "108 cm", "age 5"]
-  expect play(by_date).words("person-0", at - 1ms) == ["Ann", "108 cm", "age 4"]
-  expect play(by_date).words("person-1", 0s).is_empty()
+  (date_plan, by_date) = play(siblings, :date)
+  at = date_plan.time_at(0, date_plan.children[0].marks[1].age)
+  expect by_date.words("clock", at) == ["2015", "January"]
+  expect by_date.words("person-0", at) == ["Ann", "108 cm", "age 5"]
+  expect by_date.words("person-0", at - 1ms) == ["Ann", "108 cm", "age 4"]
+  expect by_date.words("person-1", 0s).is_empty()
 
-  by_age = Movie(children, :age, :inches)
-  at_five = by_age.time_at(0, children[0].marks[1].age)
-  expect play(by_age).words("clock", at_five) == ["Age 5", "and 0 months"]
-  expect play(by_age).words("person-0", at_five) == ["Ann", "3 ft 7 in"]
-  expect play(by_age).words("person-0", 0s) == ["Ann", "1 ft 8 in? (a guess)"]
+  (age_plan, by_age) = play(siblings, :age, :inches)
+  at_five = age_plan.time_at(0, age_plan.children[0].marks[1].age)
+  expect by_age.words("clock", at_five) == ["Age 5", "and 0 months"]
+  expect by_age.words("person-0", at_five) == ["Ann", "3 ft 7 in"]
+  expect by_age.words("person-0", 0s) == ["Ann", "1 ft 8 in? (a guess)"]
 }
 
 test "a name can't add markup" {
   name = "<script>'&\""
-  children = family_of("{name}, 2020-01-01, born\n{name}, 2020-01-01, 50").children
-  expect play(Movie(children, :date, :cm)).words("person-0", 0s)[0] == name
-  expect not draw(children, :date, :cm).contains("<script")
+  (plan, screen) = play("{name}, 2020-01-01, born\n{name}, 2020-01-01, 50")
+  expect screen.words("person-0", 0s)[0] == name
+  expect not draw(plan.children, :date, :cm).contains("<script")
 }
 
 test "a pencil mark appears on its day and stays, unless it was set aside" {
-  children = family_of("{siblings}\nAnn, 2016-01-01, 141").children
-  movie = Movie(children, each(Alignment.all), :cm)
-  screen = play(movie)
-  for place, child in children {
+  (plan, screen) = play("{siblings}\nAnn, 2016-01-01, 141", each(Alignment.all))
+  for place, child in plan.children {
     for mark in child.marks {
-      at = movie.time_at(place, mark.age)
+      at = plan.time_at(place, mark.age)
       expect not screen.shows_mark(mark.line, at - 1ms) and screen.shows_mark(mark.line, at)
-      expect screen.shows_mark(mark.line, movie.reel.length)
+      expect screen.shows_mark(mark.line, plan.end)
     }
   }
 
@@ -150,18 +149,15 @@ test "a pencil mark appears on its day and stays, unless it was set aside" {
 }
 
 test "a pencil mark has a label if there's room, and always a tooltip" {
-  movie = Movie(family_of("{siblings}\nAnn, 2015-02-01, 108.5").children, :date, :cm)
-  screen = play(movie)
-  expect screen.words("mark-3", movie.reel.length) == ["Jan '15"]
-  expect screen.words("mark-11", movie.reel.length).is_empty()
+  (plan, screen) = play("{siblings}\nAnn, 2015-02-01, 108.5")
+  expect screen.words("mark-3", plan.end) == ["Jan '15"]
+  expect screen.words("mark-11", plan.end).is_empty()
   expect screen.tooltip("mark-11") == "Ann, 2015-02-01, 108.5 cm"
 }
 
 test "a child who's measured often still gets labels" {
-  movie = Movie(family_of(samples.quarterly()).children, each(Alignment.all), :cm)
-  screen = play(movie)
-  labels =
-    movie.children[0].marks.flat_map(mark => screen.words("mark-{mark.line}", movie.reel.length))
+  (plan, screen) = play(samples.quarterly(), each(Alignment.all))
+  labels = plan.children[0].marks.flat_map(mark => screen.words("mark-{mark.line}", plan.end))
   expect labels.size == 16
 }
 
@@ -170,13 +166,12 @@ test "any mark has a label just if it's clear of the last one" (
   alignment: Alignment,
 ) {
   set_time_limit(120s)
-  movie = Movie(family_of(samples.list_of_crowd(crowd)).children, alignment, :cm)
-  screen = play(movie)
-  for child in movie.children {
+  (plan, screen) = play(samples.list_of_crowd(crowd), alignment)
+  for child in plan.children {
     var labeled = F64.infinity()
     for mark in child.marks {
       level = screen.level_of_mark(mark.line)
-      has_label = screen.words("mark-{mark.line}", movie.reel.length).size == 1
+      has_label = screen.words("mark-{mark.line}", plan.end).size == 1
       expect has_label == (labeled - level >= 10.0)
       if has_label { labeled = level }
     }
@@ -185,9 +180,8 @@ test "any mark has a label just if it's clear of the last one" (
 
 test "no label touches another, a pencil line or the door" (crowd: Crowd, alignment: Alignment) {
   set_time_limit(120s)
-  movie = Movie(family_of(samples.list_of_crowd(crowd)).children, alignment, :cm)
-  screen = play(movie)
-  marks = movie.children.flat_map(child => copy child.marks)
+  (plan, screen) = play(samples.list_of_crowd(crowd), alignment)
+  marks = plan.children.flat_map(child => copy child.marks)
   labels = marks.flat_map(mark => screen.areas(mark.line, "text"))
   lines = marks.flat_map(mark => screen.areas(mark.line, "path"))
   for at, label in labels {
@@ -199,22 +193,19 @@ test "no label touches another, a pencil line or the door" (crowd: Crowd, alignm
 test "pointing at a height gives both of its dates, once both marks are made" {
   list =
     "Maya, 2005-03-14, born\nMaya, 2020-03-14, 162\nMaya, 2021-03-14, 164\nMaya, 2022-03-14, 164"
-  movie = Movie(family_of(list).children, each(Alignment.all), :cm)
-  screen = play(movie)
-  (x, y) = (movie.stage.column_x(0), screen.level_of_mark(3))
-  between = movie.time_at(0, movie.children[0].marks[1].age + 100)
+  (plan, screen) = play(list, each(Alignment.all))
+  (x, y) = (plan.stage.column_x(0), screen.level_of_mark(3))
+  between = plan.time_at(0, plan.children[0].marks[1].age + 100)
   expect screen.point_at([2, 3, 4], x, y, between) == "Maya, 2021-03-14, 164.0 cm"
-  expect screen.point_at([2, 3, 4], x, y, movie.reel.length)
-    == "Maya, 2021-03-14, 2022-03-14, 164.0 cm"
+  expect screen.point_at([2, 3, 4], x, y, plan.end) == "Maya, 2021-03-14, 2022-03-14, 164.0 cm"
 }
 
 test "any part of a finished line or label gives all of its height's dates" (crowd: Crowd) {
   set_time_limit(120s)
   list = samples.list_of_crowd(crowd)
   rows = list.lines().map(line => line.split_text(", ").list())
-  movie = Movie(family_of(list).children, :date, :cm)
-  screen = play(movie)
-  for child in movie.children {
+  (plan, screen) = play(list)
+  for child in plan.children {
     lines = child.marks.map(mark => mark.line)
     for mark in child.marks {
       own = rows[mark.line - 1]
@@ -223,7 +214,7 @@ test "any part of a finished line or label gives all of its height's dates" (cro
       for area in screen.areas(mark.line, "path") + screen.areas(mark.line, "text") {
         for x in [area.left + 1.0, area.left + 3.0, area.right - 1.0] {
           y = (area.top + area.bottom) / 2.0
-          expect screen.point_at(lines, x, y, movie.reel.length) == expected
+          expect screen.point_at(lines, x, y, plan.end) == expected
         }
       }
     }
@@ -246,11 +237,10 @@ test "a loose mark is dotted, with a ~ in its label and the parent's words in it
   (alignment, labels) =
     each((Alignment.date, "~Jul '17, Jan '19, ~Aug '20"), (Alignment.age, "~7.5 y, 9.0 y, ~10.6 y"))
   list = "{siblings}\nAnn, Age 7, 122\nAnn, 9th birthday, 131\nAnn, august 2020, 139"
-  movie = Movie(family_of(list).children, alignment, :cm)
-  screen = play(movie)
+  (plan, screen) = play(list, alignment)
   lines = [11, 12, 13]
   expect lines.map(line => screen.is_dotted(line)) == [true, false, true]
-  expect lines.flat_map(line => screen.words("mark-{line}", movie.reel.length)).join(", ") == labels
+  expect lines.flat_map(line => screen.words("mark-{line}", plan.end)).join(", ") == labels
   expect lines.map(line => screen.tooltip("mark-{line}"))
     == ["Ann, Age 7, 122.0 cm", "Ann, 2019-01-01, 131.0 cm", "Ann, august 2020, 139.0 cm"]
 }
@@ -258,7 +248,7 @@ test "a loose mark is dotted, with a ~ in its label and the parent's words in it
 test "the legend explains dotted lines just if one is drawn" {
   (line, is_drawn) =
     each(("Ben, age 7½, 127", true), ("Ben, age 7½, 170", false), ("Ben, 7th birthday, 123", false))
-  screen = play(Movie(family_of("{siblings}\n{line}").children, each(Alignment.all), :cm))
+  (_, screen) = play("{siblings}\n{line}", each(Alignment.all))
   expect screen.words("movie", 0s).any(text => text.starts_with("A dotted line")) == is_drawn
   expect screen.words("movie", 0s).any(text => text.starts_with("A pale, dashed figure"))
 }
@@ -282,7 +272,7 @@ test "a loose mark counts as made on its chosen day, for heights, guesses and pa
 test "overtakings on one day are announced in turn" {
   parents =
     "Mum, 1980-01-01, born\nMum, 2020-01-01, 130\nDad, 1980-01-01, born\nDad, 2020-01-01, 130"
-  screen = play(Movie(family_of("{siblings}\n{parents}").children, :date, :cm))
+  (_, screen) = play("{siblings}\n{parents}")
   banners = screen.banners()
   expect banners[0].end == banners[1].start
   expect screen.words("overtakings", banners[0].start + 1s) == ["Ann overtakes Mum? (a guess)"]
@@ -290,10 +280,8 @@ test "overtakings on one day are announced in turn" {
 }
 
 test "everything stands still while an overtaking is announced" {
-  children = family_of(siblings).children
-  movie = Movie(children, :date, :cm)
-  screen = play(movie)
-  Span { start, end } = movie.schedule.pauses[0].span
+  (plan, screen) = play(siblings)
+  Span { start, end } = plan.schedule.pauses[0].span
   expect screen.words("overtakings", each(start - 1ms, end)).is_empty()
   expect screen.height(1, start - 100ms) < screen.height(0, start - 100ms)
   for at in [start, start + 1s, end - 1ms] {
@@ -307,19 +295,18 @@ test "everything stands still while an overtaking is announced" {
 }
 
 test "an overtaking that rests on a guess says so" {
-  children = family_of("{siblings}\nGran, 1950-01-01, born\nGran, 2015-01-01, 158").children
-  movie = Movie(children, :date, :cm)
-  at = movie.schedule.pauses[1].span.start
-  expect play(movie).words("overtakings", at) == ["Ben overtakes Gran? (a guess)"]
+  (plan, screen) = play("{siblings}\nGran, 1950-01-01, born\nGran, 2015-01-01, 158")
+  at = plan.schedule.pauses[1].span.start
+  expect screen.words("overtakings", at) == ["Ben overtakes Gran? (a guess)"]
 }
 
 // Finds the overtakings from the rule in NOTES.md, without the timeline's help.
-fn expected_banners(movie: Movie) -> List<(Int, Size, Size, Text)> {
-  timeline = movie.schedule.timeline
+fn expected_banners(plan: Plan) -> List<(Int, Size, Size, Text)> {
+  timeline = plan.schedule.timeline
   is_by_date = timeline.alignment is :date
   var found = List<(Int, Size, Size, Text)>()
-  for passer, ours in movie.children {
-    for passed, theirs in movie.children {
+  for passer, ours in plan.children {
+    for passed, theirs in plan.children {
       if passer == passed { continue }
       var was_behind = false, change: (Int, Bool)? = none
       for day in timeline.first_day..=timeline.last_day {
@@ -352,10 +339,9 @@ test "any overtaking stops the movie for 2.5 seconds, and nothing else has a ban
   alignment: Alignment,
 ) {
   set_time_limit(120s)
-  movie = Movie(family_of(samples.list_of_kids(kids)).children, alignment, :cm)
-  screen = play(movie)
+  (plan, screen) = play(samples.list_of_kids(kids), alignment)
   banners = screen.banners()
-  expected = expected_banners(movie)
+  expected = expected_banners(plan)
   expect banners.map(banner => banner.words) == expected.map(each => each.3)
   for index, banner in banners {
     (day, passer, passed, _) = expected[index]
@@ -363,11 +349,11 @@ test "any overtaking stops the movie for 2.5 seconds, and nothing else has a ban
 
     // A microsecond is allowed for the rounding of times.
     (start, end) = (banner.start + 2us, banner.end - 2us)
-    expect movie.schedule.hold(day).start < start and end < movie.schedule.hold(day).end
+    expect plan.schedule.hold(day).start < start and end < plan.schedule.hold(day).end
     expect screen.words("overtakings", start) == [banner.words]
     expect screen.words("clock", start) == screen.words("clock", end)
     expect screen.height(passer, start) > screen.height(passed, start)
-    for place in 0..movie.children.size {
+    for place in 0..plan.children.size {
       expect screen.height(place, start) == screen.height(place, end)
     }
   }
@@ -381,14 +367,12 @@ test "any figure is there just from birth, and follows its curve" (
   list = samples.list_of_kids(kids)
   check_heights(list, alignment)
   check_guesses(list, alignment)
-  movie = Movie(family_of(list).children, alignment, :cm)
-  screen = play(movie)
-  timeline = movie.schedule.timeline
-  for place, child in movie.children {
+  (plan, screen) = play(list, alignment)
+  timeline = plan.schedule.timeline
+  for place, child in plan.children {
     birth = if alignment is :date { child.born } else { 0 }
-    arrival = movie.schedule.hold(max(birth, timeline.first_day)).start
-    expect screen.shows("figure-{place}", arrival)
-      and screen.shows("figure-{place}", movie.reel.length)
+    arrival = plan.schedule.hold(max(birth, timeline.first_day)).start
+    expect screen.shows("figure-{place}", arrival) and screen.shows("figure-{place}", plan.end)
     if birth > timeline.first_day {
       expect not screen.shows("figure-{place}", 0s)
         and not screen.shows("figure-{place}", arrival - 10us)
@@ -396,7 +380,7 @@ test "any figure is there just from birth, and follows its curve" (
 
     for day in max(birth, timeline.first_day)..=timeline.last_day by 97 {
       fitted = F64(timing.height_at(child, day - birth)) / 1e6
-      expect screen.height(place, movie.schedule.hold(day).start).is_near(fitted, 0.001)
+      expect screen.height(place, plan.schedule.hold(day).start).is_near(fitted, 0.001)
     }
   }
 }
@@ -414,11 +398,10 @@ test "a grown-up doesn't pass another on screen without an overtaking" {
     Ben, 2000-01-01, born
     Ben, 2001-01-01, 70
     """
-  movie = Movie(family_of(list).children, :date, :cm)
-  screen = play(movie)
+  (plan, screen) = play(list)
   expect screen.banners().is_empty()
   for age in typical.years(20)..=typical.years(60) by 100 {
-    at = movie.time_at(0, age)
+    at = plan.time_at(0, age)
     expect screen.height(0, at) > screen.height(1, at)
   }
 }

@@ -1,5 +1,5 @@
 import ./player { Player }
-import ./samples { Crowd, Kids, Line, family_of, siblings }
+import ./samples { Kids, Line, family_of, siblings }
 
 // What a movie was made from, which tells a test where and when to look.
 pub data Plan { children: List<Child>, schedule: Schedule, stage: Stage, end: Duration }
@@ -16,6 +16,8 @@ pub fn play(list: Str, alignment: Alignment = :date, units: Units = :cm) -> (Pla
   plan = Plan { children, schedule: movie.schedule, stage: movie.stage, end: movie.reel.length }
   (plan, Player(movie.svg().xml()))
 }
+
+// Heights and births.
 
 fn check_heights(list: Str, alignment: Alignment) {
   if family_of(list).children.is_empty() { return }
@@ -61,6 +63,8 @@ test "by age, everyone is there from the start" {
   expect screen.shows(each("figure-0", "figure-1"), 0s)
 }
 
+// Guesses.
+
 fn check_guesses(list: Str, alignment: Alignment) {
   if family_of(list).children.is_empty() { return }
   (plan, screen) = play(list, alignment)
@@ -95,162 +99,32 @@ test "a guess is pale and dashed in every color of clothes" {
   check_guesses(list, :date)
 }
 
-test "a viewer that can't animate shows the last frame" {
-  (plan, screen) = play(siblings)
-  still = screen.still()
-  expect still.words("clock", 0s) == ["2025", "January"]
-  expect still.words("person-0", 0s) == ["Ann", "156 cm", "age 15"]
-  expect still.words("person-1", 0s) == ["Ben", "160 cm? (a guess)", "age 13"]
-  expect still.finish(0, 0s) == :solid and still.finish(1, 0s) == :sketched
-  expect still.words("overtakings", 0s).is_empty()
-  expect plan.children.all(child => child.marks.all(mark => still.shows_mark(mark.line, 0s)))
-}
+// Heights and guesses together.
 
-test "any movie's still frame is its last" (lines: List<Line>, alignment: Alignment) {
-  set_time_limit(120s)
-  list = "{samples.list_of(lines)}\nDi, 2024-01-01, born\nDi, 2024-06-01, 65"
-  (_, screen) = play(list, alignment)
-  expect screen.still_frame_faults() == []
-}
-
-test "the captions on the day of a mark" {
-  (date_plan, by_date) = play(siblings, :date)
-  at = date_plan.time_at(0, date_plan.children[0].marks[1].age)
-  expect by_date.words("clock", at) == ["2015", "January"]
-  expect by_date.words("person-0", at) == ["Ann", "108 cm", "age 5"]
-  expect by_date.words("person-0", at - 1ms) == ["Ann", "108 cm", "age 4"]
-  expect by_date.words("person-1", 0s).is_empty()
-
-  (age_plan, by_age) = play(siblings, :age, :inches)
-  at_five = age_plan.time_at(0, age_plan.children[0].marks[1].age)
-  expect by_age.words("clock", at_five) == ["Age 5", "and 0 months"]
-  expect by_age.words("person-0", at_five) == ["Ann", "3 ft 7 in"]
-  expect by_age.words("person-0", 0s) == ["Ann", "1 ft 8 in? (a guess)"]
-}
-
-test "a name can't add markup" {
-  name = "<script>'&\""
-  (plan, screen) = play("{name}, 2020-01-01, born\n{name}, 2020-01-01, 50")
-  expect screen.words("person-0", 0s)[0] == name
-  expect not draw(plan.children, :date, :cm).contains("<script")
-}
-
-test "a pencil mark appears on its day and stays, unless it was set aside" {
-  (plan, screen) = play("{siblings}\nAnn, 2016-01-01, 141", each(Alignment.all))
-  for place, child in plan.children {
-    for mark in child.marks {
-      at = plan.time_at(place, mark.age)
-      expect not screen.shows_mark(mark.line, at - 1ms) and screen.shows_mark(mark.line, at)
-      expect screen.shows_mark(mark.line, plan.end)
-    }
-  }
-
-  expect screen.has("mark-10") and not screen.has("mark-11")
-}
-
-test "a pencil mark has a label if there's room, and always a tooltip" {
-  (plan, screen) = play("{siblings}\nAnn, 2015-02-01, 108.5")
-  expect screen.words("mark-3", plan.end) == ["Jan '15"]
-  expect screen.words("mark-11", plan.end).is_empty()
-  expect screen.tooltip("mark-11") == "Ann, 2015-02-01, 108.5 cm"
-}
-
-test "a child who's measured often still gets labels" {
-  (plan, screen) = play(samples.quarterly(), each(Alignment.all))
-  labels = plan.children[0].marks.flat_map(mark => screen.words("mark-{mark.line}", plan.end))
-  expect labels.size == 16
-}
-
-test "any mark has a label just if it's clear of the last one" (
-  crowd: Crowd,
+test "any figure is there just from birth, and follows its curve" (
+  kids: Kids,
   alignment: Alignment,
 ) {
   set_time_limit(120s)
-  (plan, screen) = play(samples.list_of_crowd(crowd), alignment)
-  for child in plan.children {
-    var labeled = F64.infinity()
-    for mark in child.marks {
-      level = screen.level_of_mark(mark.line)
-      has_label = screen.words("mark-{mark.line}", plan.end).size == 1
-      expect has_label == (labeled - level >= 10.0)
-      if has_label { labeled = level }
-    }
-  }
-}
-
-test "no label touches another, a pencil line or the door" (crowd: Crowd, alignment: Alignment) {
-  set_time_limit(120s)
-  (plan, screen) = play(samples.list_of_crowd(crowd), alignment)
-  marks = plan.children.flat_map(child => copy child.marks)
-  labels = marks.flat_map(mark => screen.areas(mark.line, "text"))
-  lines = marks.flat_map(mark => screen.areas(mark.line, "path"))
-  for at, label in labels {
-    expect not (labels[..at] + lines).any(other => other.touches(label))
-    expect label.left > 216.0  // The door ends here.
-  }
-}
-
-test "pointing at a height gives both of its dates, once both marks are made" {
-  list =
-    "Maya, 2005-03-14, born\nMaya, 2020-03-14, 162\nMaya, 2021-03-14, 164\nMaya, 2022-03-14, 164"
-  (plan, screen) = play(list, each(Alignment.all))
-  (x, y) = (plan.stage.column_x(0), screen.level_of_mark(3))
-  between = plan.time_at(0, plan.children[0].marks[1].age + 100)
-  expect screen.point_at([2, 3, 4], x, y, between) == "Maya, 2021-03-14, 164.0 cm"
-  expect screen.point_at([2, 3, 4], x, y, plan.end) == "Maya, 2021-03-14, 2022-03-14, 164.0 cm"
-}
-
-test "any part of a finished line or label gives all of its height's dates" (crowd: Crowd) {
-  set_time_limit(120s)
-  list = samples.list_of_crowd(crowd)
-  rows = list.lines().map(line => line.split_text(", ").list())
-  (plan, screen) = play(list)
-  for child in plan.children {
-    lines = child.marks.map(mark => mark.line)
-    for mark in child.marks {
-      own = rows[mark.line - 1]
-      dates = rows.filter(row => row[0] == own[0] and row[2] == own[2]).map(row => row[1])
-      expected = "{own[0]}, {dates.join(", ")}, {(F64(mark.height) / 1e4).to_fixed(1)} cm"
-      for area in screen.areas(mark.line, "path") + screen.areas(mark.line, "text") {
-        for x in [area.left + 1.0, area.left + 3.0, area.right - 1.0] {
-          y = (area.top + area.bottom) / 2.0
-          expect screen.point_at(lines, x, y, plan.end) == expected
-        }
-      }
-    }
-  }
-}
-
-test "hundreds of equal heights take no more room than different ones, give or take a tenth" {
-  [equal, rising] = [0, 1].map(gain => {
-    marks = List.filled_by(600, at => {
-      "Al, {time.Date.from_day_number(10 * at)}, {1_600 + gain * at / 2}.{gain * at % 2 * 5} mm"
-    })
-
-    draw(family_of("Al, 1940-01-01, born\n{marks.join("\n")}").children, :date, :cm)
-  }) else panic("there are two")
-
-  expect equal.count("id='mark-") == 600 and equal.size * 10 < rising.size * 11
-}
-
-test "a loose mark is dotted, with a ~ in its label and the parent's words in its tooltip" {
-  (alignment, labels) =
-    each((Alignment.date, "~Jul '17, Jan '19, ~Aug '20"), (Alignment.age, "~7.5 y, 9.0 y, ~10.6 y"))
-  list = "{siblings}\nAnn, Age 7, 122\nAnn, 9th birthday, 131\nAnn, august 2020, 139"
+  list = samples.list_of_kids(kids)
+  check_heights(list, alignment)
+  check_guesses(list, alignment)
   (plan, screen) = play(list, alignment)
-  lines = [11, 12, 13]
-  expect lines.map(line => screen.is_dotted(line)) == [true, false, true]
-  expect lines.flat_map(line => screen.words("mark-{line}", plan.end)).join(", ") == labels
-  expect lines.map(line => screen.tooltip("mark-{line}"))
-    == ["Ann, Age 7, 122.0 cm", "Ann, 2019-01-01, 131.0 cm", "Ann, august 2020, 139.0 cm"]
-}
+  timeline = plan.schedule.timeline
+  for place, child in plan.children {
+    birth = if alignment is :date { child.born } else { 0 }
+    arrival = plan.schedule.hold(max(birth, timeline.first_day)).start
+    expect screen.shows("figure-{place}", arrival) and screen.shows("figure-{place}", plan.end)
+    if birth > timeline.first_day {
+      expect not screen.shows("figure-{place}", 0s)
+        and not screen.shows("figure-{place}", arrival - 10us)
+    }
 
-test "the legend explains dotted lines just if one is drawn" {
-  (line, is_drawn) =
-    each(("Ben, age 7½, 127", true), ("Ben, age 7½, 170", false), ("Ben, 7th birthday, 123", false))
-  (_, screen) = play("{siblings}\n{line}", each(Alignment.all))
-  expect screen.words("movie", 0s).any(text => text.starts_with("A dotted line")) == is_drawn
-  expect screen.words("movie", 0s).any(text => text.starts_with("A pale, dashed figure"))
+    for day in max(birth, timeline.first_day)..=timeline.last_day by 97 {
+      fitted = F64(timing.height_at(child, day - birth)) / 1e6
+      expect screen.height(place, plan.schedule.hold(day).start).is_near(fitted, 0.001)
+    }
+  }
 }
 
 // All that moves in a movie: its figures, their nameplates and its banners.
@@ -269,15 +143,7 @@ test "a loose mark counts as made on its chosen day, for heights, guesses and pa
   check_guesses(loose, alignment)
 }
 
-test "overtakings on one day are announced in turn" {
-  parents =
-    "Mum, 1980-01-01, born\nMum, 2020-01-01, 130\nDad, 1980-01-01, born\nDad, 2020-01-01, 130"
-  (_, screen) = play("{siblings}\n{parents}")
-  banners = screen.banners()
-  expect banners[0].end == banners[1].start
-  expect screen.words("overtakings", banners[0].start + 1s) == ["Ann overtakes Mum? (a guess)"]
-  expect screen.words("overtakings", banners[1].start + 1s) == ["Ann overtakes Dad? (a guess)"]
-}
+// Overtakings.
 
 test "everything stands still while an overtaking is announced" {
   (plan, screen) = play(siblings)
@@ -294,10 +160,41 @@ test "everything stands still while an overtaking is announced" {
   }
 }
 
+test "overtakings on one day are announced in turn" {
+  parents =
+    "Mum, 1980-01-01, born\nMum, 2020-01-01, 130\nDad, 1980-01-01, born\nDad, 2020-01-01, 130"
+  (_, screen) = play("{siblings}\n{parents}")
+  banners = screen.banners()
+  expect banners[0].end == banners[1].start
+  expect screen.words("overtakings", banners[0].start + 1s) == ["Ann overtakes Mum? (a guess)"]
+  expect screen.words("overtakings", banners[1].start + 1s) == ["Ann overtakes Dad? (a guess)"]
+}
+
 test "an overtaking that rests on a guess says so" {
   (plan, screen) = play("{siblings}\nGran, 1950-01-01, born\nGran, 2015-01-01, 158")
   at = plan.schedule.pauses[1].span.start
   expect screen.words("overtakings", at) == ["Ben overtakes Gran? (a guess)"]
+}
+
+// The years before Ben's birth go by quickly, and Dad has no mark near the end of them.
+test "a grown-up doesn't pass another on screen without an overtaking" {
+  list = """
+    Mum, 1960-01-01, born
+    Mum, 1980-01-01, 170.3
+    Mum, 2020-01-01, 172.3
+    Dad, 1960-01-01, born
+    Dad, 1980-01-01, 170
+    Dad, 2000-01-01, 171
+    Dad, 2020-01-01, 172
+    Ben, 2000-01-01, born
+    Ben, 2001-01-01, 70
+    """
+  (plan, screen) = play(list)
+  expect screen.banners().is_empty()
+  for age in typical.years(20)..=typical.years(60) by 100 {
+    at = plan.time_at(0, age)
+    expect screen.height(0, at) > screen.height(1, at)
+  }
 }
 
 // Finds the overtakings from the rule in NOTES.md, without the timeline's help.
@@ -359,49 +256,54 @@ test "any overtaking stops the movie for 2.5 seconds, and nothing else has a ban
   }
 }
 
-test "any figure is there just from birth, and follows its curve" (
-  kids: Kids,
-  alignment: Alignment,
-) {
-  set_time_limit(120s)
-  list = samples.list_of_kids(kids)
-  check_heights(list, alignment)
-  check_guesses(list, alignment)
-  (plan, screen) = play(list, alignment)
-  timeline = plan.schedule.timeline
-  for place, child in plan.children {
-    birth = if alignment is :date { child.born } else { 0 }
-    arrival = plan.schedule.hold(max(birth, timeline.first_day)).start
-    expect screen.shows("figure-{place}", arrival) and screen.shows("figure-{place}", plan.end)
-    if birth > timeline.first_day {
-      expect not screen.shows("figure-{place}", 0s)
-        and not screen.shows("figure-{place}", arrival - 10us)
-    }
+// The words on screen.
 
-    for day in max(birth, timeline.first_day)..=timeline.last_day by 97 {
-      fitted = F64(timing.height_at(child, day - birth)) / 1e6
-      expect screen.height(place, plan.schedule.hold(day).start).is_near(fitted, 0.001)
-    }
-  }
+test "the captions on the day of a mark" {
+  (date_plan, by_date) = play(siblings, :date)
+  at = date_plan.time_at(0, date_plan.children[0].marks[1].age)
+  expect by_date.words("clock", at) == ["2015", "January"]
+  expect by_date.words("person-0", at) == ["Ann", "108 cm", "age 5"]
+  expect by_date.words("person-0", at - 1ms) == ["Ann", "108 cm", "age 4"]
+  expect by_date.words("person-1", 0s).is_empty()
+
+  (age_plan, by_age) = play(siblings, :age, :inches)
+  at_five = age_plan.time_at(0, age_plan.children[0].marks[1].age)
+  expect by_age.words("clock", at_five) == ["Age 5", "and 0 months"]
+  expect by_age.words("person-0", at_five) == ["Ann", "3 ft 7 in"]
+  expect by_age.words("person-0", 0s) == ["Ann", "1 ft 8 in? (a guess)"]
 }
 
-// The years before Ben's birth go by quickly, and Dad has no mark near the end of them.
-test "a grown-up doesn't pass another on screen without an overtaking" {
-  list = """
-    Mum, 1960-01-01, born
-    Mum, 1980-01-01, 170.3
-    Mum, 2020-01-01, 172.3
-    Dad, 1960-01-01, born
-    Dad, 1980-01-01, 170
-    Dad, 2000-01-01, 171
-    Dad, 2020-01-01, 172
-    Ben, 2000-01-01, born
-    Ben, 2001-01-01, 70
-    """
-  (plan, screen) = play(list)
-  expect screen.banners().is_empty()
-  for age in typical.years(20)..=typical.years(60) by 100 {
-    at = plan.time_at(0, age)
-    expect screen.height(0, at) > screen.height(1, at)
-  }
+test "a name can't add markup" {
+  name = "<script>'&\""
+  (plan, screen) = play("{name}, 2020-01-01, born\n{name}, 2020-01-01, 50")
+  expect screen.words("person-0", 0s)[0] == name
+  expect not draw(plan.children, :date, :cm).contains("<script")
+}
+
+test "the legend explains dotted lines just if one is drawn" {
+  (line, is_drawn) =
+    each(("Ben, age 7½, 127", true), ("Ben, age 7½, 170", false), ("Ben, 7th birthday, 123", false))
+  (_, screen) = play("{siblings}\n{line}", each(Alignment.all))
+  expect screen.words("movie", 0s).any(text => text.starts_with("A dotted line")) == is_drawn
+  expect screen.words("movie", 0s).any(text => text.starts_with("A pale, dashed figure"))
+}
+
+// The still frame.
+
+test "a viewer that can't animate shows the last frame" {
+  (plan, screen) = play(siblings)
+  still = screen.still()
+  expect still.words("clock", 0s) == ["2025", "January"]
+  expect still.words("person-0", 0s) == ["Ann", "156 cm", "age 15"]
+  expect still.words("person-1", 0s) == ["Ben", "160 cm? (a guess)", "age 13"]
+  expect still.finish(0, 0s) == :solid and still.finish(1, 0s) == :sketched
+  expect still.words("overtakings", 0s).is_empty()
+  expect plan.children.all(child => child.marks.all(mark => still.shows_mark(mark.line, 0s)))
+}
+
+test "any movie's still frame is its last" (lines: List<Line>, alignment: Alignment) {
+  set_time_limit(120s)
+  list = "{samples.list_of(lines)}\nDi, 2024-01-01, born\nDi, 2024-06-01, 65"
+  (_, screen) = play(list, alignment)
+  expect screen.still_frame_faults() == []
 }

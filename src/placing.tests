@@ -115,12 +115,12 @@ fn is_fine(marks: [Measurement]) -> Bool {
 
 // The periods are short and the heights are few, so that marks often compete for a day.
 type Small = Int where 0 <= it <= 7
-type Crowd = List<(Small, Small, Small)> where it.size <= 12
+type Rivals = List<(Small, Small, Small)> where it.size <= 12
 
-test "the days are those that the rule gives" (crowd: Crowd) {
+test "the days are those that the rule gives" (rivals: Rivals) {
   (start, lowest) = each((0, 275), (0, 500), (five, 1050), (years(125) - 9, 1700))
   (stride, rise) = (each(1, 2, 9), each(4, 12))
-  marks = marks_from(start, crowd.map(((first, length, level)) => {
+  marks = marks_from(start, rivals.map(((first, length, level)) => {
     (stride * first, stride * (first + max(length - 1, 0)), lowest + rise * level)
   }))
 

@@ -50,7 +50,7 @@ fn loose_date_at(step: Step, form: Form) -> Text {
 
 // A generated child, born within six years of the others and measured at any age up to 44. Each
 // mark is within 8% of a typical height, so that most are believed and children often overtake.
-pub data Kid { birthday: u8, first: (u8, u8), others: OtherMarks }
+pub data Kid { born: u8, first: (u8, u8), others: OtherMarks }
 pub type OtherMarks = List<(u8, u8)> where it.size <= 5
 pub type Kids = List<Kid> where 1 <= it.size <= 3
 
@@ -58,7 +58,7 @@ pub fn list_of_kids(kids: [Kid]) -> Text {
   var text = ""
   for index, kid in kids {
     name = ["Ann", "Ben", "Cy"][index]
-    born = time.Date { year: 1975, month: 1, day: 1 }.day_number() + 8 * Int(kid.birthday)
+    born = time.Date { year: 1975, month: 1, day: 1 }.day_number() + 8 * Int(kid.born)
     text.add("{name}, {time.Date.from_day_number(born)}, born\n")
     for (step, spread) in kid.others + [kid.first] {
       age = Int(step) * Int(step) / 4
@@ -70,18 +70,18 @@ pub fn list_of_kids(kids: [Kid]) -> Text {
   text
 }
 
-// Generated children who are measured every month from the age of 11. Each step is a gain of 7 mm
-// times that many, and whether the mark has only its month.
+// Generated children who are measured every month from the age of 11. Each month has a gain, in
+// units of 7 mm, and whether the mark has only its month.
 pub type Gain = Int where 0 <= it <= 3
-pub type Steps = List<(Gain, Bool)> where 1 <= it.size <= 16
-pub type Crowd = List<Steps> where 1 <= it.size <= 3
+pub type MonthlyGains = List<(Gain, Bool)> where 1 <= it.size <= 16
+pub type Crowd = List<MonthlyGains> where 1 <= it.size <= 3
 
-pub fn list_of_crowd(crowd: [Steps]) -> Text {
+pub fn list_of_crowd(crowd: [MonthlyGains]) -> Text {
   var text = ""
-  for place, steps in crowd {
+  for place, gains in crowd {
     text.add("Child {place}, 2009-01-01, born\n")
     var millimeters = 1400
-    for index, (gain, is_loose) in steps {
+    for index, (gain, is_loose) in gains {
       date = time.Date { year: 2020 + index / 12, month: 1 + index % 12, day: 1 }
       written = if is_loose { "{date.year_month()}" } else { "{date}" }
       millimeters += 7 * gain

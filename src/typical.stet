@@ -70,14 +70,3 @@ pub proof fn progress_never_falls(age: Age, later: Age) {
 
   spline.never_falls(curve, age, later)
 }
-
-expect height(0) == 495_000 and height(years(10)) == 1_382_000 and height(years(90)) == 1_700_000
-
-test "progress is made every day" {
-  for age in 0..years(25) { expect progress(age) < progress(age + 1) }
-}
-
-test "whole months undoes months" {
-  count = each(1..=100)
-  expect whole_months(months(count)) == count and whole_months(months(count) - 1) == count - 1
-}

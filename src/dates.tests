@@ -1,11 +1,9 @@
-fn day_of(date: Str) -> time.DayNumber {
-  (time.Date.parse(date) else panic("it's a real date")).day_number()
-}
+import ./samples { date_of }
 
 // The days that `text` stands for, for a child who was born on `birth`.
 fn reading_of(text: Str, birth: Str = "2010-03-14") -> Text {
   date = parse(text) else return "unreadable"
-  born = day_of(birth)
+  born = date_of(birth).day_number()
   period = date.period(born)
   first = time.Date.from_day_number(born + period.first)
   last = time.Date.from_day_number(born + period.last)
@@ -90,7 +88,7 @@ test "dates that are unclear or don't exist" {
 // The standard library counts whole months by the same rule, and `period` doesn't use that.
 test "an age stands for just the days on which the child is that old" {
   count = each(0, 1, 3, 4)
-  for born in day_of("2015-12-25")..=day_of("2017-01-05") {
+  for born in date_of("2015-12-25").day_number()..=date_of("2017-01-05").day_number() {
     birth = time.Date.from_day_number(born)
     for (text, least, most) in [
       ("age {count}", 12 * count, 12 * count + 11),
@@ -109,7 +107,8 @@ test "an age stands for just the days on which the child is that old" {
 
 test "an age that's past the end of the calendar begins after any date" (born: time.DayNumber) {
   date = parse(each("age 10000", "4000000000 years 4000000000 months", "99999th birthday"))
-  expect born + (date else panic("it's an age")).period(born).first > day_of("9999-12-31")
+  expect born + (date else panic("it's an age")).period(born).first
+    > date_of("9999-12-31").day_number()
 }
 
 expect Period { first: 10, last: each(12, 13) }.middle() == 11

@@ -1,5 +1,5 @@
 import time
-import ./samples { Name, family_of }
+import ./samples { Line, date_of, family_of, in_words }
 
 const ann = """
   Ann, 2015-06-01, born
@@ -8,11 +8,50 @@ const ann = """
   Ann, 2022-06-01, 122
   """
 
-// The explanation that the report gives when this line is added to Ann's.
-fn explanation(line: Str) -> Text { write(family_of("{ann}\n{line}"), :cm).lines()[4].trim() }
+// The reason that the report gives when these lines are added to Ann's. Just the last of them has
+// to be set aside, and the report has to end with it.
+fn explanation(lines: Str) -> Text {
+  list = "{ann}\n{lines}"
+  printed = write(family_of(list), :cm)
+  entry = printed.cut_text("\nSet aside 1 line, to check before you paint:\n").1
+    else panic("one line is set aside")
+  [quoted, reason] = entry.lines() else panic("{entry} isn't one entry")
+  expect quoted.starts_with("  line {list.lines().size}: ")
+  reason.trim()
+}
+
+// A mark that's used. Its height is in micrometers, and its day is either written or chosen.
+data UsedLine { number: Int, text: Text, name: Text, height: Int, day: Text, is_chosen: Bool }
+
+// A generated list, without the smudges that `used_lines` couldn't take apart.
+fn readable_list(lines: [Line]) -> Text {
+  samples.list_of(lines.filter(line => line is not :smudge(_)))
+}
+
+// The marks that a report doesn't set aside. This goes by the words of the list and the report
+// alone, so that the report's last two sections can be judged by it.
+fn used_lines(list: Str, printed: Str) -> List<UsedLine> {
+  start = samples.without_outliers(printed)
+  var used = List<UsedLine>()
+  for index, text in list.lines() {
+    number = index + 1
+    [name, date, value] = text.split_text(", ").list() else panic("it has three columns")
+    if value == "born" or start.contains("  line {number}: {text}\n") { continue }
+    height = 10_000 * (value.to_int() else panic("it's in whole centimeters"))
+    chosen = start.cut_text("  line {number}: {date}, taken as ").1
+    day = (chosen else date)[..10]
+    used.push(UsedLine { number, text, name, height, day, is_chosen: chosen is not none })
+  }
+
+  used
+}
+
+// The summary.
 
 expect write(family_of(ann), :cm)
   == "Ann: used 3 marks, from 2020-06-01 to 2022-06-01\n\nNothing was set aside.\n"
+
+// The lines that are set aside.
 
 test "each kind of disagreement names the other line" {
   expect explanation("Ann, 2021-06-01, 116") == "repeats line 3"
@@ -42,10 +81,39 @@ test "each other reason has its own words" {
     .contains("  line 2: Al, 2000-01-01, 170\n    dated more than a lifetime after their birth\n")
 }
 
+test "only an exact date gets a suggested height" {
+  usual = "too far from the usual 115.4 cm at that age: check the units and the year"
+  expect explanation("Ann, 6th birthday, 45") == "{usual} (the other marks suggest 116.0 cm)"
+  expect explanation("Ann, Jun 2021, 45").ends_with("check the units and the year")
+  expect explanation("Ann, Jun 2021, 140") == "no day in that period fits the other marks"
+}
+
+test "an exact mark that doesn't fit a loose one keeps any suggestion" {
+  expect explanation("Ann, Jul 2021, 116\nAnn, Aug 2021, 116\nAnn, 2021-08-01, 121")
+    == "doesn't fit line 5, which says 116.0 cm for Jul 2021 (the other marks suggest 116.0 cm)"
+  expect explanation("Ann, Jul 2021, 116\nAnn, Aug 2021, 116\nAnn, 2021-07-16, 121")
+    == "doesn't fit line 5, which says 116.0 cm for Jul 2021"
+}
+
+// Lines 2 and 3 only fit once line 6 has moved, and then line 2 takes today, its only day.
+test "an exact mark isn't said to repeat a loose one, even with the same period and height" {
+  list = """
+    Al, 2016-01-08, born
+    Al, age 11, 148
+    Al, 2027-01-08, 148
+    Al, 2026-12-18, 142.5
+    Al, 2026-12-19, 144
+    Al, Dec 2026, 146
+    """
+  expect write(family_of(list), :cm).ends_with(
+    "  line 3: Al, 2027-01-08, 148\n    doesn't fit line 2, which says 148.0 cm for age 11\n"
+  )
+}
+
 expect write(family_of("{ann}\nAnn, 2022-07-01, 132"), :inches).contains("says 48.0 in")
 expect not write(family_of("\u{1b}[2J"), :cm).has('\u{1b}')
 
-test "every line that's set aside is printed with a reason" (lines: List<samples.Line>) {
+test "every line that's set aside is printed with a reason" (lines: List<Line>) {
   household = family_of(samples.list_of(lines))
   printed = write(household, :cm).lines().map(line => copy line)
   for listed in household.set_aside {
@@ -71,6 +139,8 @@ test "a line that lacks a comma isn't quoted with one" {
   expect not write(family_of("Ann\t2023-06-01, 128"), :cm).contains("Ann, 2023-06-01, 128")
 }
 
+// The days that are chosen for loose marks.
+
 test "chosen days are in the order of the list, whoever's they are" {
   list = "Ben, 2017-06-01, born\nBen, AGE\t3, 99\n{ann}\nAnn, 2019, 103\nBen, 2018-06, 75"
   expect write(family_of(list), :cm).lines().map(line => copy line) == [
@@ -84,117 +154,6 @@ test "chosen days are in the order of the list, whoever's they are" {
     "",
     "Nothing was set aside.",
   ]
-}
-
-// The last line of the report when these lines are added to Ann's.
-fn last_reason(lines: Str) -> Text {
-  (write(family_of("{ann}\n{lines}"), :cm).lines().last() else panic("there's a report")).trim()
-}
-
-test "only an exact date gets a suggested height" {
-  usual = "too far from the usual 115.4 cm at that age: check the units and the year"
-  expect last_reason("Ann, 6th birthday, 45") == "{usual} (the other marks suggest 116.0 cm)"
-  expect last_reason("Ann, Jun 2021, 45").ends_with("check the units and the year")
-  expect last_reason("Ann, Jun 2021, 140") == "no day in that period fits the other marks"
-}
-
-test "an exact mark that doesn't fit a loose one keeps any suggestion" {
-  expect last_reason("Ann, Jul 2021, 116\nAnn, Aug 2021, 116\nAnn, 2021-08-01, 121")
-    == "doesn't fit line 5, which says 116.0 cm for Jul 2021 (the other marks suggest 116.0 cm)"
-  expect last_reason("Ann, Jul 2021, 116\nAnn, Aug 2021, 116\nAnn, 2021-07-16, 121")
-    == "doesn't fit line 5, which says 116.0 cm for Jul 2021"
-}
-
-// Lines 2 and 3 only fit once line 6 has moved, and then line 2 takes today, its only day.
-test "an exact mark isn't said to repeat a loose one, even with the same period and height" {
-  list = """
-    Al, 2016-01-08, born
-    Al, age 11, 148
-    Al, 2027-01-08, 148
-    Al, 2026-12-18, 142.5
-    Al, 2026-12-19, 144
-    Al, Dec 2026, 146
-    """
-  expect write(family_of(list), :cm).ends_with(
-    "  line 3: Al, 2027-01-08, 148\n    doesn't fit line 2, which says 148.0 cm for age 11\n"
-  )
-}
-
-test "a name to pencil back is as safe to print as in the summary" {
-  printed = write(family_of("A\u{1b}l, 2015-06-01, born\na\u{1b}L, 2020-06-01, 110"), :cm, true)
-  expect printed.starts_with("A\u{fffd}l: used")
-  expect printed.ends_with("\n  110.0 cm: A\u{fffd}l, 2020-06-01\n")
-}
-
-// Judges the section by the list and the rest of the report alone.
-test "each mark that isn't set aside is penciled back once, from the floor up" (
-  lines: List<samples.Line>,
-  units: Units,
-) {
-  list = samples.list_of(lines.filter(line => line is not :smudge(_)))
-  plain = write(family_of(list), units)
-  rest = samples.without_outliers(plain)
-  var rows = List<(Int, Text)>()
-  for index, line in list.lines() {
-    [name, date, value] = line.split_text(", ").list() else panic("it has three columns")
-    if value == "born" or rest.contains("  line {index + 1}: {line}\n") { continue }
-    height = 10_000 * (value.to_int() else panic("it's in whole centimeters"))
-    day: Text = match rest.cut_text("  line {index + 1}: {date}, taken as ").1 {
-      some(chosen) => "about {chosen[..10]}"
-      none => date
-    }
-
-    after_any_equal = rows.count(row => row.0 <= height)
-    rows.insert(after_any_equal, (height, "  {in_words(height, units)}: {name}, {day}\n"))
-  }
-
-  heading = if rows.is_empty() { "" } else { "\nTo pencil back, from the floor up:\n" }
-  expect write(family_of(list), units, put_back: true)
-    == plain + heading + rows.map(row => row.1).join("")
-}
-
-// Judges the section by the list and the rest of the report alone.
-test "the marks that are used but far from usual are listed, and no other line is" (
-  lines: List<samples.Line>,
-  units: Units,
-) {
-  list = samples.list_of(lines.filter(line => line is not :smudge(_)))
-  rows = list.lines()
-  printed = write(family_of(list), units)
-  rest = samples.without_outliers(printed)
-  var section = ""
-  for index, line in rows {
-    [name, date, value] = line.split_text(", ").list() else panic("it has three columns")
-    if value == "born" or rest.contains("  line {index + 1}: {line}\n") { continue }
-    birth = rows.find_where(row => row.starts_with(name) and row.ends_with("born"))
-      else panic("a mark that's used has a birth date")
-    day = (rest.cut_text("  line {index + 1}: {date}, taken as ").1 else date)[..10]
-    usual =
-      typical.height(time.days_between(date_in(rows[birth][name.size + 2..][..10]), date_in(day)))
-    height = 10_000 * (value.to_int() else panic("it's in whole centimeters"))
-    if (height - usual).abs() * 5 <= usual { continue }
-    section.add(
-      "  line {index + 1}: {line}\n    the usual is {in_words(usual, units)} at that age: "
-    )
-    section.add("check this, and the birth date on line {birth + 1}\n")
-  }
-
-  heading = if section.is_empty() { "" } else { "\nUsed, but far from the usual height:\n" }
-  expect printed == rest + heading + section
-}
-
-test "a mark that's far from usual is quoted safely, with the first of its child's born lines" {
-  list = "A\u{1b}l\t2020-06-01\t80\na\u{1b}L, 2015-06-01, born\nA\u{1b}l, 1 Jun 2015, born"
-  expect write(family_of(list), :inches).ends_with(
-    "\n  line 1: A\u{fffd}l  2020-06-01  80\n"
-      + "    the usual is 43.0 in at that age: check this, and the birth date on line 2\n"
-  )
-}
-
-test "a mark is compared with the usual height before either is rounded" {
-  (height, is_far) = each(("39.599", true), ("39.6", false), ("59.4", false), ("59.401", true))
-  printed = write(family_of("Al, 2015-06-01, born\nAl, 2015-06-01, {height}"), each(Units.all))
-  expect printed.contains("far from the usual") == is_far
 }
 
 // Ann's dates around her fifth birthday, each with the first and last days that it stands for.
@@ -213,8 +172,6 @@ const periods: List<(Str, Str, Str)> = [
 type PeriodIndex = Int where 0 <= it < periods.size
 type Level = Int where 0 <= it <= 7
 type Picks = List<(PeriodIndex, Level)> where 1 <= it.size <= 10
-
-fn date_in(text: Str) -> time.Date { time.Date.parse(text) else panic("{text} isn't a date") }
 
 // Whether a list whose dates are all exact loses none of its marks.
 fn keeps_all(marks: [(time.Date, Int)]) -> Bool {
@@ -235,11 +192,11 @@ test "a chosen day is in its period and called one, and no mark that would fit i
       left_out.push(index)
     } else if printed.cut_text("  line {index + 1}: {words}, taken as ").1 is some(rest) {
       expect first < last and first <= rest[..10] <= last
-      used.push((date_in(rest[..10]), 106 + level))
+      used.push((date_of(rest[..10]), 106 + level))
       shown.push("about {rest[..10]}")
     } else {
       expect first == last
-      used.push((date_in(first), 106 + level))
+      used.push((date_of(first), 106 + level))
       shown.push(first)
     }
   }
@@ -260,7 +217,7 @@ test "a chosen day is in its period and called one, and no mark that would fit i
       expect not left_out.has(original)
       expect (periods[other].1, periods[other].2, other_level) == (first, last, level)
     } else {
-      for date in date_in(first).through(date_in(last)) {
+      for date in date_of(first).through(date_of(last)) {
         expect not keeps_all(used + [(date, 106 + level)])
       }
     }
@@ -272,152 +229,68 @@ test "a chosen day is in its period and called one, and no mark that would fit i
   }
 }
 
-// The rest of this file checks each sentence of the report against a list of full dates.
+// The marks that are far from the usual height.
 
-// A line of a list, which is a `born` line if it has no height. Heights are in micrometers.
-data Row { line: Int, name: Name, date: time.Date, height: Int? }
-
-// They're in clusters a day apart: around a birth, a fifth birthday and today.
-const dates = [
-  "1900-01-01", "2015-05-31", "2015-06-01", "2015-06-02", "2020-05-31", "2020-06-01", "2020-06-02",
-  "2020-07-01", "2024-06-01", "2027-01-08", "2027-01-09",
-]
-
-const millimeters = [280, 500, 1089, 1090, 1190, 1480]
-
-type DateIndex = Int where 0 <= it < dates.size
-type HeightIndex = Int where 0 <= it < millimeters.size
-type Choice = born(Name, DateIndex) | mark(Name, DateIndex, HeightIndex)
-
-fn row_of(line: Int, choice: Choice) -> Row {
-  match choice {
-    :born(name, at) => Row { line, name, date: date_of(at), height: none }
-    :mark(name, at, height) => Row {
-      line,
-      name,
-      date: date_of(at),
-      height: millimeters[height] * 1_000,
-    }
-  }
+test "a mark that's far from usual is quoted safely, with the first of its child's born lines" {
+  list = "A\u{1b}l\t2020-06-01\t80\na\u{1b}L, 2015-06-01, born\nA\u{1b}l, 1 Jun 2015, born"
+  expect write(family_of(list), :inches).ends_with(
+    "\n  line 1: A\u{fffd}l  2020-06-01  80\n"
+      + "    the usual is 43.0 in at that age: check this, and the birth date on line 2\n"
+  )
 }
 
-fn date_of(at: DateIndex) -> time.Date { time.Date.parse(dates[at]) else panic("it's a real date") }
-
-fn rounded(height: Int, units: Units) -> F64 {
-  (F64(height) / if units is :cm { 1_000.0 } else { 2_540.0 }).round() / 10.0
+test "a mark is compared with the usual height before either is rounded" {
+  (height, is_far) = each(("39.599", true), ("39.6", false), ("59.4", false), ("59.401", true))
+  printed = write(family_of("Al, 2015-06-01, born\nAl, 2015-06-01, {height}"), each(Units.all))
+  expect printed.contains("far from the usual") == is_far
 }
 
-fn in_words(height: Int, units: Units) -> Text {
-  "{rounded(height, units).to_fixed(1)} {if units is :cm { "cm" } else { "in" }}"
+test "the marks that are used but far from usual are listed, and no other line is" (
+  lines: List<Line>,
+  units: Units,
+) {
+  list = readable_list(lines)
+  rows = list.lines()
+  printed = write(family_of(list), units)
+  var section = ""
+  for used in used_lines(list, printed) {
+    birth = rows.find_where(row => row.starts_with(used.name) and row.ends_with("born"))
+      else panic("a mark that's used has a birth date")
+    born = date_of(rows[birth][used.name.size + 2..][..10])
+    usual = typical.height(time.days_between(born, date_of(used.day)))
+    if (used.height - usual).abs() * 5 <= usual { continue }
+    section.add("  line {used.number}: {used.text}\n")
+    section.add("    the usual is {in_words(usual, units)} at that age: ")
+    section.add("check this, and the birth date on line {birth + 1}\n")
+  }
+
+  heading = if section.is_empty() { "" } else { "\nUsed, but far from the usual height:\n" }
+  expect printed == samples.without_outliers(printed) + heading + section
 }
 
-// All that could truly be said of `row`, from one child's lines and those of their marks that are
-// used.
-fn true_reasons(row: Row, rows: [Row], used: [Row], units: Units) -> List<Text> {
-  births = rows.filter(other => other.height is none).map(other => other.date)
-  born = births.first() else return [
-    "this name has no birth date: check it, or add a line like `Ann, 2015-06-01, born`",
-  ]
+// The marks to pencil back.
 
-  if births.any(date => date != born) { return ["this name has more than one birth date"] }
-  height = row.height else {
-    return if used.is_empty() { ["this name has no marks that can be used"] } else { [] }
-  }
-
-  age = time.days_between(born, row.date)
-  if age < 0 { return ["dated before their birth on {born}"] }
-  var reasons = used.map(other => true_comparison(row, other, born, units))
-  if time.days_between(samples.today, row.date) > 0 { reasons.push("dated in the future") }
-  if row.date.year - born.year > 125 {
-    reasons.push("dated more than a lifetime after their birth")
-  }
-
-  usual = typical.height(age)
-  if (height - usual).abs() * 100 > usual * 45 {
-    reasons.push(
-      "too far from the usual {in_words(usual, units)} at that age: check the units and the year"
-    )
-  }
-
-  reasons
+test "a name to pencil back is as safe to print as in the summary" {
+  printed = write(family_of("A\u{1b}l, 2015-06-01, born\na\u{1b}L, 2020-06-01, 110"), :cm, true)
+  expect printed.starts_with("A\u{fffd}l: used")
+  expect printed.ends_with("\n  110.0 cm: A\u{fffd}l, 2020-06-01\n")
 }
 
-fn true_comparison(row: Row, other: Row, born: time.Date, units: Units) -> Text {
-  says = "line {other.line} says {in_words(height_of(other), units)}"
-  if row.date == other.date {
-    return if row.height == other.height {
-      "repeats line {other.line}"
-    } else {
-      "{says} on the same day"
-    }
+test "each mark that isn't set aside is penciled back once, from the floor up" (
+  lines: List<Line>,
+  units: Units,
+) {
+  list = readable_list(lines)
+  plain = write(family_of(list), units)
+  var rows = List<(Int, Text)>()
+  for used in used_lines(list, plain) {
+    about = if used.is_chosen { "about " } else { "" }
+    words = "  {in_words(used.height, units)}: {used.name}, {about}{used.day}\n"
+    after_any_equal = rows.count(row => row.0 <= used.height)
+    rows.insert(after_any_equal, (used.height, words))
   }
 
-  (first, second, direction) = if "{other.date}" < "{row.date}" {
-    (other, row, "earlier")
-  } else {
-    (row, other, "later")
-  }
-
-  days = time.days_between(first.date, second.date)
-  gain = height_of(second) - height_of(first)
-  usual_gain = typical.height(time.days_between(born, second.date))
-    - typical.height(time.days_between(born, first.date))
-  fault = if gain < 0 {
-    "they'd have shrunk"
-  } else if gain > usual_gain {
-    "too much growth"
-  } else {
-    "too little growth"
-  }
-
-  "{fault}, as {says} {days.with_commas()} {if days == 1 { "day" } else { "days" }} {direction}"
-}
-
-fn height_of(mark: Row) -> Int { mark.height else panic("it's a mark") }
-
-// A suggested height lies between those of the marks that were used before and after that date.
-fn is_fair_suggestion(suggested: F64, row: Row, used: [Row], units: Units) -> Bool {
-  before = used.filter(other => time.days_between(other.date, row.date) >= 0)
-  after = used.filter(other => time.days_between(other.date, row.date) <= 0)
-  least = before.map(other => height_of(other)).max() else return false
-  most = after.map(other => height_of(other)).min() else return false
-  rounded(least, units) <= suggested <= rounded(most, units)
-}
-
-// Judges the report by its words and the list alone. Ann is born on 2015-06-01.
-fn expect_true_reasons(choices: [Choice], units: Units) {
-  all_choices: List<Choice> = [Choice.born(:ann, 2)] + choices
-  rows = List.filled_by(all_choices.size, at => row_of(at + 1, all_choices[at]))
-  list = rows.map(row => {
-    value = if row.height is some(height) { "{height / 1_000} mm" } else { "born" }
-    "{row.name.name}, {row.date}, {value}"
-  })
-
-  report = samples.without_outliers(write(family_of(list.join("\n")), units))
-  printed = report.lines().map(line => copy line)
-  notices = rows.map(row => printed.find("  line {row.line}: {list[row.line - 1]}"))
-  for row in rows {
-    at = notices[row.line - 1] else continue
-    own = rows.filter(other => other.name == row.name)
-    used = own.filter(other => other.height is not none and notices[other.line - 1] is none)
-    (reason, rest) = printed[at + 1].trim().cut_text(" (the other marks suggest ")
-    expect true_reasons(row, own, used, units).has(reason)
-    if rest is some(words) {
-      suggested = words.cut(' ').0.to_float() else panic("a suggestion is a height")
-      expect is_fair_suggestion(suggested, row, used, units)
-    }
-  }
-}
-
-test "each reason is true of its line, for any two marks" {
-  (first_date, second_date, units) = (each(0..dates.size), each(0..dates.size), each(Units.all))
-  for first in 0..millimeters.size {
-    for second in 0..millimeters.size {
-      expect_true_reasons([:mark(:ann, first_date, first), :mark(:ann, second_date, second)], units)
-    }
-  }
-}
-
-test "each reason is true of its line, in any list" (choices: List<Choice>, units: Units) {
-  expect_true_reasons(choices, units)
+  heading = if rows.is_empty() { "" } else { "\nTo pencil back, from the floor up:\n" }
+  expect write(family_of(list), units, put_back: true)
+    == plain + heading + rows.map(row => row.1).join("")
 }

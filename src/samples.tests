@@ -1,10 +1,22 @@
-// Families for the other modules' tests.
+// Families and helpers for the other modules' tests.
 import time
 import ./entries
 import ./family { Family }
+import ./heights { Units }
 import ./typical
 
 pub const today = time.Date { year: 2027, month: 1, day: 8 }
+
+pub fn date_of(text: Str) -> time.Date { time.Date.parse(text) else panic("{text} isn't a date") }
+
+// A height in micrometers as the report should show it, worked out without heights.stet.
+pub fn in_words(height: Int, units: Units) -> Text {
+  "{rounded(height, units).to_fixed(1)} {if units is :cm { "cm" } else { "in" }}"
+}
+
+pub fn rounded(height: Int, units: Units) -> F64 {
+  (F64(height) / if units is :cm { 1_000.0 } else { 2_540.0 }).round() / 10.0
+}
 
 pub fn family_of(text: Str) -> Family { family.review(entries.parse(text, :cm), today) }
 

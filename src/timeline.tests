@@ -1,7 +1,7 @@
 import time
 import ./samples { family_of, siblings }
 
-fn date_of(day: Int) -> Text { "{time.Date.from_day_number(day)}" }
+fn day_in_words(day: Int) -> Text { "{time.Date.from_day_number(day)}" }
 
 fn overtakings_in(list: Str, alignment: Alignment) -> List<Overtaking> {
   children = family_of(list).children
@@ -11,7 +11,8 @@ fn overtakings_in(list: Str, alignment: Alignment) -> List<Overtaking> {
 test "by date, it runs from the first birth to the last mark, and skips a parent's childhood" {
   timeline =
     Timeline(family_of("{siblings}\nMum, 1980-01-01, born\nMum, 2020-01-01, 165").children, :date)
-  expect date_of(timeline.first_day) == "2010-01-01" and date_of(timeline.last_day) == "2025-01-01"
+  expect day_in_words(timeline.first_day) == "2010-01-01"
+    and day_in_words(timeline.last_day) == "2025-01-01"
 }
 
 test "by age, everyone starts at birth" {
@@ -24,7 +25,7 @@ test "by age, everyone starts at birth" {
 test "a younger brother overtakes by date, and much sooner by age" {
   [by_date] = overtakings_in(siblings, :date) else panic("there's one")
   expect by_date.passer == 1 and by_date.passed == 0 and not by_date.is_guess
-  expect "2023-06-01" < date_of(by_date.day) < "2024-06-01"
+  expect "2023-06-01" < day_in_words(by_date.day) < "2024-06-01"
 
   [by_age] = overtakings_in(siblings, :age) else panic("there's one")
   expect by_age.passer == 1 and years(1) < by_age.day < years(4)
@@ -62,5 +63,5 @@ test "a lead is taken once each time, on the day that it turns positive for good
 
 test "by date, it opens two years before the first mark" {
   timeline = Timeline(family_of("Ann, 2010-01-01, born\nAnn, 2015-01-01, 108").children, :date)
-  expect date_of(timeline.first_day) == "2013-01-01"
+  expect day_in_words(timeline.first_day) == "2013-01-01"
 }

@@ -151,7 +151,7 @@ fn why_unused(entry: Entry, births: Births, children: [Child], today: time.Date)
 
       child = find_child(children, mark.name) else panic("one possible mark makes a child")
       if middle.loose is none {
-        // If the used mark is loose, it's only on the same day by our choice.
+        // An exact mark is never said to repeat a loose one, whose day is only our choice.
         found = screening.disagreement(middle, child.marks)
         is_repeat = found.kept.loose is none and placing.is_repeat_of(middle, found.kept)
         return if is_repeat { :repeats(found.kept.line) } else { :disagrees(found) }

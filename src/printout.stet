@@ -4,8 +4,8 @@ import printf
 
 // A section is a list of these.
 pub type Item =
-  | plain(words: Text)  // at the margin, as a heading is
-  | indented(words: Text)
+  | plain(words: Text)                           // at the margin, as a heading is
+  | indented(words: Text)                        // under a heading
   | cited(line: Int, words: Text)                // after the number of a line of the list
   | doubt(line: Int, words: Text, remark: Text)  // the same, with a remark below
 
@@ -21,6 +21,7 @@ pub fn Item.printed(self) -> Text {
     :indented(words) => "  {safe(words)}\n"
     :cited(line, words) => "  line {line}: {safe(words)}\n"
     :doubt(line, words, remark) => {
+      // With both parts ready, the result is allocated once, which shows on a long list.
       (quoted, below) = (safe(words), safe(remark))
       "  line {line}: {quoted}\n    {below}\n"
     }

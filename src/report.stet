@@ -145,7 +145,7 @@ fn suggestion(listed: SetAside, household: Family, units: Units) -> Text {
   " (the other marks suggest {heights.show(height, units)})"
 }
 
-// Of two marks on one day, the used one already gives the height.
+// Whether another height could mend the line. On a used mark's day, that mark already gives one.
 fn doubts_the_height(reason: Reason) -> Bool {
   reason is :impossible_height(_)
     or (reason is :disagrees(found) and found.conflict is not :same_day)

@@ -170,8 +170,8 @@ const periods: List<(Str, Str, Str)> = [
 ]
 
 type PeriodIndex = Int where 0 <= it < periods.size
-type Level = Int where 0 <= it <= 7
-type Picks = List<(PeriodIndex, Level)> where 1 <= it.size <= 10
+type HeightStep = Int where 0 <= it <= 7
+type Picks = List<(PeriodIndex, HeightStep)> where 1 <= it.size <= 10
 
 // Whether a list whose dates are all exact loses none of its marks.
 fn keeps_all(marks: [(time.Date, Int)]) -> Bool {

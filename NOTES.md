@@ -1,8 +1,5 @@
 # Notes
 
-## Open questions
-None.
-
 ## Rules that must always hold
 1. On the date of a mark that was accepted, my child's figure is exactly that tall. A loose mark
    counts as made on its chosen day, here and for guesses and pauses.
@@ -30,75 +27,73 @@ None.
     mark of nearly equal height covers it.
 
 ## Other rules
-- Each child needs a `born` line. A child without one isn't drawn, and their marks are set aside
-  with that reason. No birth date is ever made up.
-- A mark's period leaves out days before birth or after today. An exact date, which includes
-  `5th birthday`, is a period of one day. A loose date stays loose even if only one day is left.
+These are the ones that neither SPEC.md nor README.md gives.
+
+### Reading the list
+- A line ends with LF, CR LF, CR alone or any of Unicode's other line breaks.
+- A line that starts with `#` is ignored, and so are the headings `name, date, height`. But one like
+  `#2, 2019-03-05, 104`, with columns and no space after the `#`, may be a mark, so it's set aside.
+- A name with no `born` line, or with two different birth dates, isn't drawn, and all of its lines
+  are set aside with that reason. No birth date is ever made up.
+- A month's name can be cut to three letters or more. `year` and `month` may have an `s` or not, a
+  birthday may have any of `st`, `nd`, `rd` and `th`, and `1 year 18 months` is 30 months. Other
+  forms that README.md doesn't give, such as `5/3/2019`, `5½ years` and `age 5.5`, can't be read.
+- An exact date is a period of one day, but a loose date stays loose even if only one day is left.
+  If a month lacks the day of birth, an age is reached on the 1st of the next.
 - Today is the date at UTC+14, the time zone that's furthest ahead, so that no mark from today is in
   the future. A loose mark's chosen day can therefore be your tomorrow.
-- If a month lacks the day of birth, an age is reached on the 1st of the next.
-- The limits on one mark: it isn't past the age of 125, or under 55% or over 145% of a typical
-  height for that age.
-- The limits on each step from one mark to the next: no shrinking, at most 1.5 times typical growth
-  plus 2 cm (and for a spurt between 8 and 19, 6 cm more a year, up to 12), and until 11, at least
-  half of typical growth less 2 cm.
-- First, each mark is put on its period's middle day, and as many as possible are kept within the
-  limits. Of two middle days, the earlier is taken.
-- Ties go to the set with more exact dates, and then to the one that's closest to typical, by a sum
-  of squares: the first height's distance from typical in units of 4%, and each gain's in units of
-  1 cm plus a fifth of the typical gain.
-- Then the first mark in the list that's left out, but keeps to all the limits beside the used marks
-  on some days of its period, is used on the middle one of those days, until none is left. That may
-  be an exact mark, or one that broke a limit by itself on its middle day. A repeat, which has a
-  used mark's period and height, is skipped.
-- Then each exact mark that's left out is tried, in the order of the list, unless it's a repeat or
-  breaks a limit by itself. Loose neighbors that it doesn't fit are taken out until it fits on both
-  sides, and it stays out if an exact one is in its way. It's put in, and just the marks that were
-  taken out get the second chance above. If they're all used again, that's kept, every left-out mark
-  gets its second chance, and this step starts over. Otherwise nothing changes.
+- Heights are read to the nearest thousandth of a millimeter.
+- Feet with any decimal point, even `4.0 ft`, or with inches that come to 12 or more, are set aside
+  with no suggested height. The other faults in feet get "can't read the height", which comes first
+  whenever both apply.
+
+### The limits
+- A mark isn't past the age of 125, or under 55% or over 145% of a typical height for that age.
+- From one used mark to the next, at least a day passes, and the child doesn't shrink, even by 1 mm.
+  They gain at most 1.5 times typical growth plus 2 cm (and for a spurt between 8 and 19, 6 cm more
+  a year, up to 12), and until 11, at least half of typical growth less 2 cm.
+
+### The steps that choose a child's marks
+A repeat is a mark with a used mark's period and height. It's always set aside.
+
+1. Each mark is put on its period's middle day, or the earlier of two, and as many as possible are
+   kept within the limits. Ties go to the set with more exact dates, and then to the one that's
+   closest to typical, by a sum of squares: the first height's distance from typical in units of 4%,
+   and each gain's in units of 1 cm plus a fifth of the typical gain.
+2. The marks that are left out get a second chance. The first in the list that keeps to all the
+   limits beside the used marks, on some days of its period, is used on the middle one of those
+   days, until none is left. That may be an exact mark, or one that broke a limit by itself on its
+   middle day.
+3. Each exact mark that's left out is tried, in the order of the list, unless it's a repeat or
+   breaks a limit by itself. Loose neighbors that it doesn't fit are taken out until it fits on both
+   sides, and it stays out if an exact one is in its way. It's put in, and just the marks that were
+   taken out get the second chance. If they're all used again, that's kept, every left-out mark gets
+   its second chance, and this step starts over. Otherwise nothing changes.
+
+### The report
 - A loose mark that's left out gets no suggested height. Its reason is the first that applies: its
   period is wholly before birth or in the future, it breaks a limit by itself on its middle day, it
   repeats a line, or no day fits. If birth itself is after today, a period that reaches it is in the
   future.
-- An exact mark whose reason would cite a loose one "doesn't fit" that line, with no count of days.
-  As with any other mark, there's no suggested height if the two fall on one day.
+- An exact mark whose reason would cite a loose one "doesn't fit" that line, with no count of days,
+  even if it's a repeat. A mark that cites another on the same day gets no suggested height.
 - A mark that's far from the usual height is judged before any rounding, and cites its child's first
-  `born` line. That section comes after the set-aside part and before the one for `--put-back`, and
-  is left out if it's empty.
-- Of two marks that would mean shrinking, even by 1 mm, one is set aside.
-- Only one mark is used for a child on one day. A repeat is listed too.
-- A name with two different birth dates isn't drawn, and all of its lines are set aside.
-- Dates such as 5/3/2019 are refused, since they're ambiguous.
-- A month's name can be cut to three letters or more. `year` and `month` may have an `s` or not, a
-  birthday may have any of `st`, `nd`, `rd` and `th`, and `1 year 18 months` is 30 months. Forms
-  that README.md doesn't give, such as `5½ years` and `age 5.5`, can't be read.
-- Feet with a decimal point, even `4.0 ft`, or with inches that come to 12 or more, are set aside
-  with no suggested height. Feet that are followed by cm, mm or m, or a dot straight after `ft`,
-  `feet` or a foot mark, get "can't read the height", which comes first whenever both apply.
-- Heights are read to the nearest thousandth of a millimeter. `--put-back` sorts by that, and not by
-  the height that's shown.
-- A line ends with LF, CR LF, CR alone or any of Unicode's other line breaks.
-- A line that starts with `#` is a comment. But one like `#2, 2019-03-05, 104`, with columns and no
-  space after the `#`, may be a mark, so it's set aside and listed.
-- A line that says `name, date, height` is taken as headings and ignored.
+  `born` line. That section comes after the set-aside part, and is left out if it's empty.
 - `-o` leads to standard output if it's the same file, pipe or device, under any name. That includes
   `-o /dev/null > /dev/null`, but `/dev/tty` is a device of its own.
-- Guesses, and the shape of the curve between marks, follow one rough growth chart for both sexes.
-  They aren't medical estimates.
-- Places in line are fixed, with the eldest nearest the door. Children don't swap places when one
-  overtakes another.
+
+### The movie
+- Places in line are fixed, with the eldest nearest the door, even when one child overtakes another.
 - By date, the movie opens as late as it can while showing the two years before each child's first
-  mark, or all of their life until then if that's shorter. By date or by age, it ends on the last
-  mark, holds for 5 seconds, and starts again.
-- A year takes about 2.2 seconds, and much less while nobody on screen is under 20.
-- An overtaking goes from at least 1 mm behind to at least 1 mm ahead. It pauses the movie for 2.5
-  seconds on the day that the lead changes, and is called a guess if either height is one.
-- Every overtaking pauses, even between two guesses, and however large the crowd.
-- A pencil mark has no label if it's under 10 pixels above that child's last labeled mark, but it
-  always has a tooltip. A label is to the left of its line, so that on the finished doorframe it
-  touches no other label and no pencil line.
-- Once a child's last mark at exactly one height is made, that height's line and label give all its
-  dates, earliest first. Until then, each mark gives its own.
-- A loose mark's line is dotted, its label is `~` and its chosen day's month or age, and its tooltip
-  has the date as written. The legend explains dotted lines if there are any.
-- A viewer that can't animate shows the last frame.
+  mark, or all of their life until then if that's shorter. A year takes about 2.2 seconds, and much
+  less while nobody on screen is under 20. By date or by age, it ends on the last mark, holds for 5
+  seconds, and starts again.
+- An overtaking goes from at least 1 mm behind to at least 1 mm ahead, and is called a guess if
+  either height is one. Each pauses the movie for 2.5 seconds on the day that the lead changes, even
+  between two guesses, and however large the crowd.
+- A pencil mark has a label unless it's under 10 pixels above that child's last labeled mark. The
+  label gives the month or the age on the mark's day. It's to the left of its line, so that on the
+  finished doorframe it touches no other label and no pencil line.
+- Each pencil mark has a tooltip with its own date. Once a child's last mark at exactly one height
+  is made, that height's line and label give all its dates instead.
+- The legend explains dotted lines if there are any.

@@ -57,7 +57,7 @@ test "marks that are taken out for an exact one come back in the order of the li
   expect chosen(five, [(4, 4, 1090), (0, 22, 1080), (0, 20, 1080)]) == [(2, 1), (3, 2), (1, 4)]
 }
 
-// The steps after the first, word for word, without any of placing.stet.
+// Steps 2 and 3 in NOTES.md, word for word, without any of placing.stet.
 fn slow_choice(marks: [Measurement]) -> List<Measurement> {
   var used = before_making_room(marks)
   while marks.filter_map(mark => slow_room_for(mark, used)).first() is some(more) {

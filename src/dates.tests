@@ -81,6 +81,7 @@ test "dates that are unclear or don't exist" {
     "age ½",
     "age 5 1/4",
     "5½ years",
+    "about 2014-08-16",
   )
   expect parse(text) is none
 }

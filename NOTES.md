@@ -44,8 +44,8 @@ These are the ones that neither SPEC.md nor README.md gives.
   the future. A loose mark's chosen day can therefore be your tomorrow.
 - Heights are read to the nearest thousandth of a millimeter.
 - Feet with any decimal point, even `4.0 ft`, or with inches that come to 12 or more, are set aside
-  with no suggested height. The other faults in feet get "can't read the height", which comes first
-  whenever both apply.
+  with no suggested height. Feet that are followed by cm, mm or m, or straight away by a dot, get
+  "can't read the height", which comes first whenever both apply.
 
 ### The limits
 - A mark isn't past the age of 125, or under 55% or over 145% of a typical height for that age.

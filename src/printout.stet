@@ -2,7 +2,7 @@
 // where they're all made safe to show in a terminal.
 import printf
 
-// A section is a list of these.
+// One line of a section, or for a doubt, two.
 pub type Item =
   | plain(words: Text)                           // at the margin, as a heading is
   | indented(words: Text)                        // under a heading
@@ -30,13 +30,21 @@ pub fn Item.printed(self) -> Text {
 
 fn safe(words: Str) -> Text { printf.replace_control_chars(words) }
 
-// Sections have a blank line between them, and one that's empty is left out.
-pub fn with_section(take report: Text, section: [Item]) -> Text {
+// Adds any heading, and an item for each row, with a blank line after the section before. A section
+// with no rows is left out. Each item is printed as it's made, since a list may have very many.
+pub fn with_section<T>(
+  take report: Text,
+  heading: Str?,
+  rows: [T],
+  item_of: fn(T) -> Item,
+) -> Text {
   claim result.starts_with(old report)
-  claim every item in section { result.contains(item.printed()) }
+  claim every row in rows { result.contains(item_of(row).printed()) }
 
+  if rows.is_empty() { return report }
   var longer = report
-  if not longer.is_empty() and not section.is_empty() { longer.add("\n") }
-  for item in section { longer.add(item.printed()) }
+  if not longer.is_empty() { longer.add("\n") }
+  if heading is some(words) { longer.add(Item.plain(words).printed()) }
+  for row in rows { longer.add(item_of(row).printed()) }
   longer
 }

@@ -23,17 +23,13 @@ pub fn write(household: Family, units: Units, put_back: Bool = false) -> Text {
   claim result.starts_with(standard_report(household, units))
   claim result
     == if put_back {
-      with_section(standard_report(household, units), put_back_section(household.children, units))
+      with_put_back(standard_report(household, units), household.children, units)
     } else {
       standard_report(household, units)
     }
 
   report = standard_report(household, units)
-  if put_back {
-    with_section(report, put_back_section(household.children, units))
-  } else {
-    report
-  }
+  if put_back { with_put_back(report, household.children, units) } else { report }
 }
 
 // The sections that don't have to be asked for.
@@ -46,20 +42,15 @@ fn standard_report(household: Family, units: Units) -> Text {
     result.contains(outlier_item(outlier, units).printed())
   }
 
-  var report = with_section("", summary_section(household.children))
-  report = with_section(report, chosen_days_section(household.children))
-  report = with_section(report, set_aside_section(household, units))
-  with_section(report, outliers_section(household.outliers, units))
+  var report = with_summary("", household.children)
+  report = with_chosen_days(report, household.children)
+  report = with_set_aside(report, household, units)
+  with_outliers(report, household.outliers, units)
 }
 
-// A heading is left out if there's nothing to go under it.
-fn under(heading: Str, take items: List<Item>) -> List<Item> {
-  var section = items
-  if not section.is_empty() { section.insert(0, :plain(heading)) }
-  section
+fn with_summary(take report: Text, children: [Child]) -> Text {
+  with_section(report, none, children, child => summary_item(child))
 }
-
-fn summary_section(children: [Child]) -> List<Item> { children.map(child => summary_item(child)) }
 
 fn summary_item(child: Child) -> Item {
   first = day_of(child, child.marks[0])
@@ -69,20 +60,30 @@ fn summary_item(child: Child) -> Item {
 }
 
 // The loose marks that are used, in the order of the list.
-fn chosen_days_section(children: [Child]) -> List<Item> {
-  choices = children.flat_map(child => child.marks.filter_map(mark => {
+fn with_chosen_days(take report: Text, children: [Child]) -> Text {
+  var choices = children.flat_map(child => child.marks.filter_map(mark => {
     words = without_tabs((try mark.loose).words)
     (mark.line, "{words}, taken as {child.date_at(mark.age)}")
   }))
 
-  items = choices.sorted_by(((line, _)) => line).map(((line, words)) => Item.cited(line, words))
-  under("Chose a day for {items.size.with_noun("mark", "marks")}:", items)
+  choices.sort_by(((line, _)) => line)
+  heading = "Chose a day for {choices.size.with_noun("mark", "marks")}:"
+  with_section(report, heading, choices, ((line, words)) => :cited(line, words))
 }
 
-fn set_aside_section(household: Family, units: Units) -> List<Item> {
-  items = household.set_aside.map(listed => set_aside_item(listed, household, units))
-  if items.is_empty() { return [:plain("Nothing was set aside.")] }
-  under("Set aside {items.size.with_noun("line", "lines")}, to check before you paint:", items)
+fn with_set_aside(take report: Text, household: Family, units: Units) -> Text {
+  count = household.set_aside.size
+  if count == 0 {
+    return with_section(report, none, ["Nothing was set aside."], words => :plain(words))
+  }
+
+  heading = "Set aside {count.with_noun("line", "lines")}, to check before you paint:"
+  with_section(
+    report,
+    heading,
+    household.set_aside,
+    listed => set_aside_item(listed, household, units),
+  )
 }
 
 fn set_aside_item(listed: SetAside, household: Family, units: Units) -> Item {
@@ -151,8 +152,9 @@ fn doubts_the_height(reason: Reason) -> Bool {
     or (reason is :disagrees(found) and found.conflict is not :same_day)
 }
 
-fn outliers_section(found: [Outlier], units: Units) -> List<Item> {
-  under("Used, but far from the usual height:", found.map(outlier => outlier_item(outlier, units)))
+fn with_outliers(take report: Text, found: [Outlier], units: Units) -> Text {
+  heading = "Used, but far from the usual height:"
+  with_section(report, heading, found, outlier => outlier_item(outlier, units))
 }
 
 fn outlier_item(outlier: Outlier, units: Units) -> Item {
@@ -166,9 +168,10 @@ fn outlier_item(outlier: Outlier, units: Units) -> Item {
   )
 }
 
-fn put_back_section(children: [Child], units: Units) -> List<Item> {
-  items = repenciling.from_the_floor_up(children).map(used => put_back_item(used, units))
-  under("To pencil back, from the floor up:", items)
+fn with_put_back(take report: Text, children: [Child], units: Units) -> Text {
+  heading = "To pencil back, from the floor up:"
+  marks = repenciling.from_the_floor_up(children)
+  with_section(report, heading, marks, used => put_back_item(used, units))
 }
 
 fn put_back_item(used: UsedMark, units: Units) -> Item {
